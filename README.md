@@ -1,0 +1,3 @@
+# drain
+
+Learns the fixed wording and variable slots in a stream of messages, by the Drain method.
