@@ -1,0 +1,58 @@
+// Compares a message with a template of the same length, and widens the template to take it in.
+
+import ./template { Token }
+
+// A word of a message. It's marked if the user's function calls it variable.
+pub data Word { text: Str, is_marked: Bool }
+
+// How well a message fits a template. `changes` counts the tokens that would have to be widened.
+pub data Fit { similarity: F64, changes: Int }
+
+// Returns the tokens of a cluster that has seen only this message.
+pub fn first_tokens(words: [Word]) -> List<Token> {
+  words.map(word => if word.is_marked { Token.slot(:marked) } else { Token.word(word.text) })
+}
+
+// The similarity is the share of positions at which the message has the template's fixed word.
+//
+// A marked word in a marked slot is left out of that share. If it counted in favor, a timestamp and
+// a process id could make any two short messages alike, and if it counted against, a message that's
+// mostly numbers wouldn't even match itself.
+pub fn fit(tokens: [Token], words: [Word]) -> Fit {
+  require tokens.size == words.size
+
+  var agreeing = 0, compared = 0, changes = 0
+  for position, token in tokens {
+    if not accepts(token, words[position]) {
+      changes += 1
+    } else if token is :word(_) {
+      agreeing += 1
+    } else if token is :slot(:marked) {
+      continue
+    }
+
+    compared += 1
+  }
+
+  Fit { similarity: if compared == 0 { 1.0 } else { F64(agreeing) / F64(compared) }, changes }
+}
+
+// Returns the tokens with a learned slot wherever they don't accept the message's word, or none if
+// they accept them all.
+pub fn widened(tokens: [Token], words: [Word]) -> List<Token>? {
+  require tokens.size == words.size
+
+  if every position, token in tokens { accepts(token, words[position]) } { return none }
+
+  List.filled_by(tokens.size, position => {
+    if accepts(tokens[position], words[position]) { tokens[position] } else { :slot(:learned) }
+  })
+}
+
+fn accepts(token: Token, word: Word) -> Bool {
+  match token {
+    :word(fixed) => fixed == word.text
+    :slot(:marked) => word.is_marked
+    :slot(:learned) => true
+  }
+}
