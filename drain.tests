@@ -1,0 +1,89 @@
+// Adds the messages, and returns the id of each one's cluster.
+fn Miner.ids(edit self, messages: [Str]) -> List<Int> {
+  messages.map(message => @add(message).template.cluster_id)
+}
+
+fn Miner.summary(self) -> List<Text> {
+  @clusters().map(cluster => "{cluster.count}: {cluster.template}")
+}
+
+test "words that differ become slots" {
+  var miner = Miner.new()
+  first = miner.add("user ann logged in")
+  expect first.change == :created and first.template.version == 1
+  expect "{first.template}" == "user ann logged in" and first.parameters.values.is_empty()
+
+  second = miner.add("user bo logged in")
+  expect second.change == :widened and second.template.version == 2
+  expect "{second.template}" == "user <*> logged in" and second.parameters.values == ["bo"]
+
+  third = miner.add("user cy logged in")
+  expect third.change == :unchanged and third.template == second.template
+  expect miner.cluster(1) == Cluster { template: third.template, count: 3 }
+  expect miner.cluster(2) is none and miner.messages_seen == 3
+}
+
+test "a message comes back exactly after its cluster has widened" {
+  var miner = Miner.new()
+  messages = ["pay  ann\t5 €\n", " pay ann 7 €", "pay <*> <*> €", "pay bo 5 €\r\n"]
+  results = messages.map(message => miner.add(message))
+  expect miner.summary() == ["4: pay <*> <*> €"]
+  for index, mined in results {
+    expect mined.template.fill(mined.parameters) == messages[index]
+  }
+}
+
+test "whitespace changes neither the cluster nor its template" {
+  var miner = Miner.new()
+  expect miner.add("disk full").template == miner.add("\tdisk   full ").template
+  expect miner.ids(["", " \n"]) == [2, 2]
+}
+
+test "messages of different lengths never share a cluster" {
+  var miner = Miner.new(Settings { threshold: 0.0 })
+  expect miner.ids(["a b", "a b c", "a x"]) == [1, 2, 1]
+}
+
+test "a similarity that equals the threshold is enough" {
+  var miner = Miner.new(Settings { threshold: 0.4 })
+  expect miner.ids(["a b c d e", "a b x y z", "a q r s t"]) == [1, 1, 2]
+}
+
+test "a threshold of 1 groups only messages with the same words" {
+  var miner = Miner.new(Settings { threshold: 1.0 })
+  expect miner.ids(["a b c", "a b d", "a b c"]) == [1, 2, 1]
+}
+
+expect Similarity.of(each(-0.1, 1.1, 0.0 / 0.0)) is none
+
+test "the closest adequate cluster wins, whichever came first" {
+  var miner = Miner.new(Settings { threshold: 0.5 })
+  expect miner.ids(["a b c d e f", "a b w x y z", "a b c x y z"]) == [1, 2, 2]
+}
+
+test "a tie goes to the cluster that needs least widening, and then to the oldest" {
+  var miner = Miner.new(Settings { threshold: 0.5 })
+  expect miner.ids(["a b c d", "a x y z", "a x y w", "a b y q"]) == [1, 2, 2, 2]
+
+  miner = Miner.new(Settings { threshold: 0.5 })
+  expect miner.ids(["a b c d", "a x y z", "a b y q"]) == [1, 2, 1]
+}
+
+test "a marked word is a slot from the first message on" {
+  var miner = Miner.new(Settings { threshold: 1.0, is_variable: has_digit })
+  expect miner.add("took 12 ms").parameters.values == ["12"]
+  expect miner.add("took 7 ms").change == :unchanged
+  expect miner.summary() == ["2: took <*> ms"]
+}
+
+test "marked words don't make different messages alike" {
+  var miner = Miner.new(Settings { is_variable: has_digit })
+  expect miner.ids(["06:00 41 7 disk full", "06:00 41 7 link down", "1 2 3 4 5"]) == [1, 2, 3]
+}
+
+fn is_listed(word: Str, names: List<Text>) -> Bool { names.any(name => name == word) }
+
+test "the marking function can carry data" {
+  var miner = Miner.new(Settings { is_variable: is_listed(_, ["ann", "bo"]) })
+  expect "{miner.add("ann paid cy").template}" == "<*> paid cy"
+}
