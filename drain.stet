@@ -5,12 +5,14 @@ pub module
 import ./layout
 import ./matching { Word }
 import ./template
+import ./tree { Tree }
 
 pub type Template = template.Template
 pub type Token = template.Token
 pub type Origin = template.Origin
 pub type Parameters = template.Parameters
 pub type FillError = template.FillError
+pub type Limit = tree.Limit
 
 pub type Similarity = F64 where 0.0 <= it <= 1.0
 
@@ -20,12 +22,18 @@ pub data Settings {
 
   // Marks the words that are always slots, even in a cluster's first message.
   is_variable: fn(Str) -> Bool = marks_nothing,
+
+  // How many words at the start of a message the tree is keyed on.
+  leading_words: Size = 1,
+
+  // The most words that one node of the tree has a branch for. The rest share its wildcard branch.
+  max_branches: Limit = 100,
 }
 
 fn marks_nothing(_word: Str) -> Bool { false }
 
 // A ready-made `is_variable`, which marks most numbers, dates, addresses and ids.
-pub fn has_digit(word: Str) -> Bool { word.bytes.any(byte => byte.is_digit()) }
+pub fn has_digit(word: Str) -> Bool { tree.has_digit(word) }
 
 // A group of messages, with a template that fits them all.
 pub data Cluster { template: Template, count: Int }
@@ -41,10 +49,13 @@ pub type Miner {
   pub readonly settings: Settings,
   pub readonly messages_seen: Int = 0,
   live: Map<Int, Cluster> = Map(),
+  tree: Tree,
   next_id: Int = 1,
 }
 
-pub fn Miner.new(take settings: Settings = Settings {}) -> Miner { Miner { settings } }
+pub fn Miner.new(take settings: Settings = Settings {}) -> Miner {
+  Miner { tree: Tree.new(settings.leading_words, settings.max_branches), settings }
+}
 
 // Learns from one message, and returns it as a template and its parameters.
 pub fn Miner.add(edit self, message: Str) -> Mined {
@@ -72,13 +83,15 @@ pub fn Miner.clusters(self) -> List<Cluster> {
 // least widening, and then to the oldest.
 fn Miner.closest(self, words: [Word]) -> Int? {
   var best: (F64, Int, Int)? = none
-  for id, cluster in @live {
-    if cluster.template.tokens.size != words.size { continue }
-    fit = matching.fit(cluster.template.tokens.value, words)
-    if fit.similarity < @settings.threshold { continue }
-    rank = (-fit.similarity, fit.changes, id)
-    if best is some(best_rank) and best_rank < rank { continue }
-    best = rank
+  for leaf in @tree.leaves_matching(words) {
+    for id in @tree.cluster_ids(leaf) {
+      cluster = @live.get(id) else panic("the tree has only live clusters")
+      fit = matching.fit(cluster.template.tokens.value, words)
+      if fit.similarity < @settings.threshold { continue }
+      rank = (-fit.similarity, fit.changes, id)
+      if best is some(best_rank) and best_rank < rank { continue }
+      best = rank
+    }
   }
 
   (try best).2
@@ -99,6 +112,7 @@ fn Miner.create(edit self, words: [Word]) -> Template {
   tokens = Frozen.of(matching.first_tokens(words))
   first = Template { cluster_id: @next_id, version: 1, tokens }
   @live[@next_id] = Cluster { template: first, count: 1 }
+  @tree.file(@tree.grow_leaf(words), @next_id)
   @next_id += 1
   first
 }

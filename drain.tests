@@ -87,3 +87,24 @@ test "the marking function can carry data" {
   var miner = Miner.new(Settings { is_variable: is_listed(_, ["ann", "bo"]) })
   expect "{miner.add("ann paid cy").template}" == "<*> paid cy"
 }
+
+test "messages with different leading words are kept apart" {
+  messages = ["open door now", "shut door now", "open gate now"]
+  var by_length = Miner.new(Settings { leading_words: 0, threshold: 0.3 })
+  var by_one = Miner.new(), by_two = Miner.new(Settings { leading_words: 2 })
+  expect by_length.ids(messages) == [1, 1, 1]
+  expect by_one.ids(messages) == [1, 2, 1]
+  expect by_two.ids(messages) == [1, 2, 3]
+}
+
+test "a leading word with a digit can become a slot" {
+  var miner = Miner.new()
+  expect miner.ids(["web01 has started", "web02 has started"]) == [1, 1]
+  expect miner.summary() == ["2: <*> has started"]
+}
+
+test "leading words beyond the limit on branches can become a slot" {
+  var miner = Miner.new(Settings { max_branches: 1 })
+  expect miner.ids(["ann logged in", "bo logged in", "cy logged in"]) == [1, 2, 2]
+  expect miner.summary() == ["1: ann logged in", "2: <*> logged in"]
+}

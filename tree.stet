@@ -1,0 +1,89 @@
+// Drain's tree, which finds the clusters that a message might belong to. The first level is keyed
+// on the number of words, and each further level on one leading word. The leaves hold cluster ids.
+
+import idmap { Id, IdMap }
+import ./matching { Word }
+
+pub type Limit = Int where it >= 1
+
+pub type NodeId = Id<Node>
+
+// The wildcard branch is for any word that doesn't get a branch of its own.
+pub type Node {
+  branches: Map<Text, NodeId> = Map(),
+  wildcard: NodeId? = none,
+  cluster_ids: List<Int> = [],
+}
+
+pub type Tree {
+  pub readonly leading_words: Size,
+  pub readonly max_branches: Limit,
+  roots: Map<Int, NodeId> = Map(),
+  nodes: IdMap<Node> = IdMap.new(),
+}
+
+pub fn Tree.new(leading_words: Size, max_branches: Limit) -> Tree {
+  Tree { leading_words, max_branches }
+}
+
+pub fn has_digit(word: Str) -> Bool { word.bytes.any(byte => byte.is_digit()) }
+
+// Returns every leaf whose path fits the message. It follows a wildcard branch even where the word
+// has its own, since that one may have been added after the word's cluster was filed.
+pub fn Tree.leaves_matching(self, words: [Word]) -> List<NodeId> {
+  root = @roots.get(words.size) else return []
+  var level: List<NodeId> = [root]
+  for word in words.first_items(@leading_words) {
+    var below = List<NodeId>()
+    for id in level {
+      node = @node(id)
+      if node.branches.get(word.text) is some(child) { below.push(child) }
+      if node.wildcard is some(child) { below.push(child) }
+    }
+
+    level = below
+  }
+
+  level
+}
+
+// Returns the leaf for a new cluster, and adds any nodes that are missing on the way to it.
+pub fn Tree.grow_leaf(edit self, words: [Word]) -> NodeId {
+  var id = @grow_root(words.size)
+  for word in words.first_items(@leading_words) { id = @grow_child(id, word) }
+  id
+}
+
+pub fn Tree.cluster_ids(self, leaf: NodeId) -> [Int] { @node(leaf).cluster_ids }
+
+pub fn Tree.file(edit self, leaf: NodeId, cluster_id: Int) {
+  @node(leaf).cluster_ids.push(cluster_id)
+}
+
+fn Tree.grow_root(edit self, word_count: Int) -> NodeId {
+  if @roots.get(word_count) is some(root) { return root }
+  root = @nodes.add(Node {})
+  @roots[word_count] = root
+  root
+}
+
+fn Tree.grow_child(edit self, parent: NodeId, word: Word) -> NodeId {
+  if @node(parent).branches.get(word.text) is some(child) { return child }
+
+  // A word with a digit is likely to vary, and as a key it would keep its cluster from widening.
+  may_vary = word.is_marked or has_digit(word.text)
+  if not may_vary and @node(parent).branches.size < @max_branches {
+    child = @nodes.add(Node {})
+    @node(parent).branches[word.text] = child
+    return child
+  }
+
+  if @node(parent).wildcard is some(child) { return child }
+  child = @nodes.add(Node {})
+  @node(parent).wildcard = child
+  child
+}
+
+fn Tree.node(self, id: NodeId) -> edit Node {
+  @nodes.get(id) else panic("a node's id is only kept while the node is in the tree")
+}
