@@ -2,10 +2,11 @@
 
 pub module
 
+import lru { Lru }
 import ./layout
 import ./matching { Word }
 import ./template
-import ./tree { Tree }
+import ./tree { NodeId, Tree }
 
 pub type Template = template.Template
 pub type Token = template.Token
@@ -22,6 +23,10 @@ pub data Settings {
 
   // Marks the words that are always slots, even in a cluster's first message.
   is_variable: fn(Str) -> Bool = marks_nothing,
+
+  // The most live clusters. A new one beyond that evicts the one that has waited longest for a
+  // message.
+  max_clusters: Limit = 10_000,
 
   // How many words at the start of a message the tree is keyed on.
   leading_words: Size = 1,
@@ -43,40 +48,53 @@ pub data Cluster { template: Template, count: Int }
 pub type Change = created | widened | unchanged
 
 // One message, as the miner understood it. It owns all that's needed to get the message back.
-pub data Mined { template: Template, parameters: Parameters, change: Change }
+// `evicted` is the cluster that made way for a new one, with its last template and count.
+pub data Mined { template: Template, parameters: Parameters, change: Change, evicted: Cluster? }
+
+type Entry { cluster: Cluster, leaf: NodeId }
 
 pub type Miner {
   pub readonly settings: Settings,
   pub readonly messages_seen: Int = 0,
-  live: Map<Int, Cluster> = Map(),
+  pub readonly evicted_clusters: Int = 0,
+
+  // The total of the evicted clusters' counts.
+  pub readonly evicted_messages: Int = 0,
+
+  live: Map<Int, Entry> = Map(),
   tree: Tree,
+
+  // The live clusters' ids, in the order of their latest messages. The miner makes room itself, so
+  // this never drops one.
+  recency: Lru<Int, ()>,
   next_id: Int = 1,
 }
 
 pub fn Miner.new(take settings: Settings = Settings {}) -> Miner {
-  Miner { tree: Tree.new(settings.leading_words, settings.max_branches), settings }
+  Miner {
+    tree: Tree.new(settings.leading_words, settings.max_branches),
+    recency: Lru.new(max_entries: settings.max_clusters, max_weight: 0),
+    settings,
+  }
 }
 
 // Learns from one message, and returns it as a template and its parameters.
 pub fn Miner.add(edit self, message: Str) -> Mined {
   parts = layout.split(message)
   words = parts.words.map(text => Word { text, is_marked: @settings.is_variable(text) })
-  (chosen, change) = match @closest(words) {
-    some(id) => @join(id, words)
-    none => (@create(words), Change.created)
-  }
-
-  @messages_seen += 1
+  placed = if @closest(words) is some(id) { @join(id, words) } else { @create(words) }
+  Placed { template: chosen, change, evicted } = take placed
+  _ = @recency.put(chosen.cluster_id, (), weight: 0)
   parameters = template.parameters_of(parts, chosen.tokens.value)
-  Mined { template: chosen, parameters, change }
+  Mined { template: chosen, parameters, change, evicted }
 }
 
 // Returns a live cluster as it stands now.
-pub fn Miner.cluster(self, id: Int) -> Cluster? { try @live.get(id) }
+pub fn Miner.cluster(self, id: Int) -> Cluster? { (try @live.get(id)).cluster }
 
 // Returns the live clusters, oldest first.
 pub fn Miner.clusters(self) -> List<Cluster> {
-  @live.values().sorted_by(cluster => cluster.template.cluster_id)
+  @live.map((_, entry) => entry.cluster).sorted_by(cluster => cluster.template.cluster_id)
 }
 
 // Returns the most similar cluster that meets the threshold. A tie goes to the one that needs the
@@ -85,8 +103,7 @@ fn Miner.closest(self, words: [Word]) -> Int? {
   var best: (F64, Int, Int)? = none
   for leaf in @tree.leaves_matching(words) {
     for id in @tree.cluster_ids(leaf) {
-      cluster = @live.get(id) else panic("the tree has only live clusters")
-      fit = matching.fit(cluster.template.tokens.value, words)
+      fit = matching.fit(@entry(id).cluster.template.tokens.value, words)
       if fit.similarity < @settings.threshold { continue }
       rank = (-fit.similarity, fit.changes, id)
       if best is some(best_rank) and best_rank < rank { continue }
@@ -97,22 +114,48 @@ fn Miner.closest(self, words: [Word]) -> Int? {
   (try best).2
 }
 
-fn Miner.join(edit self, id: Int, words: [Word]) -> (Template, Change) {
-  edit cluster = @live.get(id) else panic("the closest cluster is a live one")
+// Where a message went, and what that did to the clusters.
+type Placed { template: Template, change: Change, evicted: Cluster? = none }
+
+fn Miner.join(edit self, id: Int, words: [Word]) -> Placed {
+  @messages_seen += 1
+  edit cluster = @entry(id).cluster
   cluster.count += 1
   tokens = matching.widened(cluster.template.tokens.value, words)
-    else return (cluster.template, :unchanged)
+    else return Placed { template: cluster.template, change: :unchanged }
 
   cluster.template.tokens = Frozen.of(tokens)
   cluster.template.version += 1
-  (cluster.template, :widened)
+  Placed { template: cluster.template, change: :widened }
 }
 
-fn Miner.create(edit self, words: [Word]) -> Template {
+fn Miner.create(edit self, words: [Word]) -> Placed {
+  leaf = @tree.grow_leaf(words)
+  evicted = @make_room()
+
   tokens = Frozen.of(matching.first_tokens(words))
   first = Template { cluster_id: @next_id, version: 1, tokens }
-  @live[@next_id] = Cluster { template: first, count: 1 }
-  @tree.file(@tree.grow_leaf(words), @next_id)
+  @live[@next_id] = Entry { cluster: Cluster { template: first, count: 1 }, leaf }
+  @tree.file(leaf, @next_id)
   @next_id += 1
-  first
+  @messages_seen += 1
+
+  // This comes last, since the new cluster's leaf may be the one that was emptied.
+  if evicted is some(entry) { @tree.prune(entry.leaf) }
+  Placed { template: first, change: :created, evicted: evicted?.cluster }
+}
+
+// Evicts a cluster if there's no room for another.
+fn Miner.make_room(edit self) -> Entry? {
+  if @live.size < @settings.max_clusters { return none }
+  (id, _) = @recency.pop_oldest() else panic("every live cluster has a place in the order")
+  entry = @live.swap_remove(id) else panic("only live clusters have a place in the order")
+  @tree.unfile(entry.leaf, id)
+  @evicted_clusters += 1
+  @evicted_messages += entry.cluster.count
+  entry
+}
+
+fn Miner.entry(self, id: Int) -> edit Entry {
+  @live.get(id) else panic("the tree has only live clusters")
 }

@@ -108,3 +108,33 @@ test "leading words beyond the limit on branches can become a slot" {
   expect miner.ids(["ann logged in", "bo logged in", "cy logged in"]) == [1, 2, 2]
   expect miner.summary() == ["1: ann logged in", "2: <*> logged in"]
 }
+
+test "the cluster that has waited longest for a message is evicted" {
+  var miner = Miner.new(Settings { max_clusters: 2 })
+  expect miner.ids(["a x", "b x", "b y", "a x"]) == [1, 2, 2, 1]
+
+  evicted = miner.add("c x").evicted else panic("the miner was full")
+  expect "{evicted.template}" == "b <*>" and evicted.count == 2
+  expect miner.summary() == ["2: a x", "1: c x"] and miner.cluster(2) is none
+  expect miner.evicted_clusters == 1 and miner.evicted_messages == 2 and miner.messages_seen == 5
+}
+
+test "a message comes back exactly after its cluster is evicted, and the id isn't reused" {
+  var miner = Miner.new(Settings { max_clusters: 1, is_variable: has_digit })
+  mined = miner.add("took  12 ms\n")
+  expect miner.ids(["disk full", "took 12 ms"]) == [2, 3]
+  expect mined.template.fill(mined.parameters) == "took  12 ms\n"
+}
+
+test "a new cluster can evict the only other one in its leaf" {
+  var miner = Miner.new(Settings { max_clusters: 1, threshold: 1.0 })
+  expect miner.ids(["a x", "a y", "a y"]) == [1, 2, 2]
+}
+
+test "a cluster under the wildcard is still found once its word has a branch" {
+  var miner = Miner.new(Settings { max_clusters: 3, max_branches: 1, threshold: 1.0 })
+  expect miner.ids(["a x", "b x", "c", "d", "b x"]) == [1, 2, 3, 4, 2]
+
+  // "a x" has been evicted, so "b y" gets the branch that it had.
+  expect miner.ids(["b y", "b x"]) == [5, 2]
+}

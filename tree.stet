@@ -8,8 +8,12 @@ pub type Limit = Int where it >= 1
 
 pub type NodeId = Id<Node>
 
+// Where a node hangs, so that it can be taken off again.
+type Link = root(word_count: Int) | branch(parent: NodeId, word: Text) | wildcard(parent: NodeId)
+
 // The wildcard branch is for any word that doesn't get a branch of its own.
 pub type Node {
+  link: Link,
   branches: Map<Text, NodeId> = Map(),
   wildcard: NodeId? = none,
   cluster_ids: List<Int> = [],
@@ -60,9 +64,43 @@ pub fn Tree.file(edit self, leaf: NodeId, cluster_id: Int) {
   @node(leaf).cluster_ids.push(cluster_id)
 }
 
+// Takes a cluster out of its leaf. The leaf stays until it's pruned.
+pub fn Tree.unfile(edit self, leaf: NodeId, cluster_id: Int) {
+  @node(leaf).cluster_ids.retain(id => id != cluster_id)
+}
+
+// Removes a leaf if it's empty, and then each node above it that leads to nothing else. Without
+// this, the tree would keep growing while the clusters stayed within their limit.
+pub fn Tree.prune(edit self, leaf: NodeId) {
+  var id = leaf
+  while @node(id).is_empty() {
+    decreases @nodes.size()
+
+    removed = @nodes.remove(id) else panic("the node was just looked at")
+    match removed.link {
+      :root(word_count) => {
+        @roots.swap_remove(word_count)
+        return
+      }
+      :branch(parent, word) => {
+        @node(parent).branches.swap_remove(word)
+        id = parent
+      }
+      :wildcard(parent) => {
+        @node(parent).wildcard = none
+        id = parent
+      }
+    }
+  }
+}
+
+fn Node.is_empty(self) -> Bool {
+  @cluster_ids.is_empty() and @branches.is_empty() and @wildcard is none
+}
+
 fn Tree.grow_root(edit self, word_count: Int) -> NodeId {
   if @roots.get(word_count) is some(root) { return root }
-  root = @nodes.add(Node {})
+  root = @nodes.add(Node { link: :root(word_count) })
   @roots[word_count] = root
   root
 }
@@ -73,13 +111,13 @@ fn Tree.grow_child(edit self, parent: NodeId, word: Word) -> NodeId {
   // A word with a digit is likely to vary, and as a key it would keep its cluster from widening.
   may_vary = word.is_marked or has_digit(word.text)
   if not may_vary and @node(parent).branches.size < @max_branches {
-    child = @nodes.add(Node {})
+    child = @nodes.add(Node { link: :branch(parent, word.text) })
     @node(parent).branches[word.text] = child
     return child
   }
 
   if @node(parent).wildcard is some(child) { return child }
-  child = @nodes.add(Node {})
+  child = @nodes.add(Node { link: :wildcard(parent) })
   @node(parent).wildcard = child
   child
 }

@@ -35,3 +35,22 @@ test "words beyond the limit on branches share the wildcard" {
   expect tree.find("e x") == [2, 3] and tree.find("a x") == [0, 2, 3, 4]
   expect tree.nodes.size() == 4
 }
+
+test "pruning removes just the nodes that lead to no cluster" {
+  var tree = Tree.new(leading_words: 2, max_branches: 9)
+  first = tree.put("a b c", 1)
+  second = tree.put("a 7 c", 2)
+  tree.put("a 8 c", 3)
+
+  tree.unfile(second, 2)
+  tree.prune(second)
+  expect tree.find("a b c") == [1, 3] and tree.nodes.size() == 4
+
+  tree.unfile(second, 3)
+  tree.prune(second)
+  expect tree.find("a b c") == [1] and tree.nodes.size() == 3
+
+  tree.unfile(first, 1)
+  tree.prune(first)
+  expect tree.nodes.size() == 0 and tree.roots.is_empty()
+}
