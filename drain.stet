@@ -28,6 +28,10 @@ pub data Settings {
   // message.
   max_clusters: Limit = 10_000,
 
+  // The same for the clusters in one leaf of the tree. A message is compared with every cluster in
+  // the leaves that it reaches, so this limits the time that it takes.
+  max_leaf_clusters: Limit = 1_000,
+
   // How many words at the start of a message the tree is keyed on.
   leading_words: Size = 1,
 
@@ -51,7 +55,8 @@ pub type Change = created | widened | unchanged
 // `evicted` is the cluster that made way for a new one, with its last template and count.
 pub data Mined { template: Template, parameters: Parameters, change: Change, evicted: Cluster? }
 
-type Entry { cluster: Cluster, leaf: NodeId }
+// `latest_message` is the position in the stream of the cluster's latest message.
+type Entry { cluster: Cluster, leaf: NodeId, latest_message: Int }
 
 pub type Miner {
   pub readonly settings: Settings,
@@ -119,6 +124,7 @@ type Placed { template: Template, change: Change, evicted: Cluster? = none }
 
 fn Miner.join(edit self, id: Int, words: [Word]) -> Placed {
   @messages_seen += 1
+  @entry(id).latest_message = @messages_seen
   edit cluster = @entry(id).cluster
   cluster.count += 1
   tokens = matching.widened(cluster.template.tokens.value, words)
@@ -131,25 +137,38 @@ fn Miner.join(edit self, id: Int, words: [Word]) -> Placed {
 
 fn Miner.create(edit self, words: [Word]) -> Placed {
   leaf = @tree.grow_leaf(words)
-  evicted = @make_room()
+  evicted = @make_room(leaf)
 
   tokens = Frozen.of(matching.first_tokens(words))
   first = Template { cluster_id: @next_id, version: 1, tokens }
-  @live[@next_id] = Entry { cluster: Cluster { template: first, count: 1 }, leaf }
+  cluster = Cluster { template: first, count: 1 }
+  @messages_seen += 1
+  @live[@next_id] = Entry { cluster, leaf, latest_message: @messages_seen }
   @tree.file(leaf, @next_id)
   @next_id += 1
-  @messages_seen += 1
 
   // This comes last, since the new cluster's leaf may be the one that was emptied.
   if evicted is some(entry) { @tree.prune(entry.leaf) }
   Placed { template: first, change: :created, evicted: evicted?.cluster }
 }
 
-// Evicts a cluster if there's no room for another.
-fn Miner.make_room(edit self) -> Entry? {
+// Evicts a cluster if there's no room for another in this leaf, or in the miner. One is enough,
+// since room in the leaf is also room in the miner.
+fn Miner.make_room(edit self, leaf: NodeId) -> Entry? {
+  neighbors = @tree.cluster_ids(leaf)
+  if neighbors.size >= @settings.max_leaf_clusters {
+    id = neighbors.min_by(id => @entry(id).latest_message) else panic("a full leaf isn't empty")
+    @recency.remove(id)
+    return @evict(id)
+  }
+
   if @live.size < @settings.max_clusters { return none }
   (id, _) = @recency.pop_oldest() else panic("every live cluster has a place in the order")
-  entry = @live.swap_remove(id) else panic("only live clusters have a place in the order")
+  @evict(id)
+}
+
+fn Miner.evict(edit self, id: Int) -> Entry {
+  entry = @live.swap_remove(id) else panic("only a live cluster is chosen for eviction")
   @tree.unfile(entry.leaf, id)
   @evicted_clusters += 1
   @evicted_messages += entry.cluster.count

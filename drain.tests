@@ -138,3 +138,22 @@ test "a cluster under the wildcard is still found once its word has a branch" {
   // "a x" has been evicted, so "b y" gets the branch that it had.
   expect miner.ids(["b y", "b x"]) == [5, 2]
 }
+
+test "a full leaf evicts its own stalest cluster, and no other" {
+  max_clusters = each(3, 100)
+  var miner = Miner.new(Settings { max_clusters, max_leaf_clusters: 2, threshold: 1.0 })
+  expect miner.ids(["b x", "a x", "a y", "a x", "a z"]) == [1, 2, 3, 2, 4]
+  expect miner.summary() == ["1: b x", "2: a x", "1: a z"] and miner.evicted_clusters == 1
+}
+
+test "the largest settings cost nothing until they're used" {
+  most = Int.max_value()
+  var miner = Miner.new(Settings {
+    max_clusters: most,
+    max_leaf_clusters: most,
+    max_branches: most,
+    leading_words: 1 << 56,
+  })
+
+  expect miner.ids(["a b", "a c", "a b"]) == [1, 2, 1]
+}
