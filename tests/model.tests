@@ -1,0 +1,206 @@
+// Compares the miner with a slow, plain version that has no tree and shares none of its code, and
+// checks the package's promises after every message.
+
+import drain { Change, Mined, Miner, Settings }
+import random
+
+// In the model, a learned slot is written * and a marked one #. No message has those as words.
+// `path` has the leading words that the cluster was filed under, with * for the wildcard.
+type Group { id: Int, version: Int, count: Int, tokens: List<Text>, path: List<Text> }
+
+type Outcome { group: Group, change: Change, evicted: Group? }
+
+// The groups are in the order of their latest messages.
+type Model { options: Options, groups: List<Group> = [], created: Int = 0 }
+
+type Small = Int where 1 <= it <= 6
+type Depth = Int where 0 <= it <= 3
+type Tenths = Int where 0 <= it <= 10
+
+type Options {
+  tenths: Tenths,
+  max_clusters: Small,
+  max_leaf_clusters: Small,
+  max_branches: Small,
+  leading_words: Depth,
+}
+
+fn is_marked(word: Str) -> Bool { word.starts_with("$") }
+
+fn Options.settings(self) -> Settings {
+  Settings {
+    threshold: F64(@tenths) / 10.0,
+    is_variable: is_marked,
+    max_clusters: @max_clusters,
+    max_leaf_clusters: @max_leaf_clusters,
+    max_branches: @max_branches,
+    leading_words: @leading_words,
+  }
+}
+
+// The similarity in sixtieths, which is exact for up to six words.
+fn Group.similarity(self, words: [Text]) -> Int {
+  var same = 0, compared = 0
+  for i, word in words {
+    if word == "#" and @tokens[i] == "#" { continue }
+    compared += 1
+    if word == @tokens[i] { same += 1 }
+  }
+
+  if compared == 0 { 60 } else { 60 * same / compared }
+}
+
+fn Group.differences(self, words: [Text]) -> Int {
+  List.filled_by(words.size, i => i).count(i => @tokens[i] != "*" and @tokens[i] != words[i])
+}
+
+fn Group.is_candidate(self, words: [Text]) -> Bool {
+  @tokens.size == words.size and every i, key in @path { key == "*" or key == words[i] }
+}
+
+fn Model.add(edit self, message: Str) -> Outcome {
+  words: List<Text> = message.words().map(word => if is_marked(word) { "#" } else { "{word}" })
+  adequate = @groups.filter(group => {
+    group.is_candidate(words) and group.similarity(words) >= 6 * @options.tenths
+  })
+
+  best = adequate.min_by(group => (-group.similarity(words), group.differences(words), group.id))
+  var group = best else return @create(words)
+  is_widened = group.differences(words) > 0
+  for i, word in words {
+    if group.tokens[i] != word { group.tokens[i] = "*" }
+  }
+
+  group.count += 1
+  if is_widened { group.version += 1 }
+  @groups.retain(other => other.id != group.id)
+  @groups.push(group)
+  Outcome { group, change: if is_widened { :widened } else { :unchanged }, evicted: none }
+}
+
+fn Model.create(edit self, words: [Text]) -> Outcome {
+  var path = List<Text>(), below = @groups.filter(group => group.tokens.size == words.size)
+  for i, word in words.first_items(@options.leading_words) {
+    keys = Set.of(below.map(group => group.path[i]).filter(key => key != "*"))
+    has_room = keys.has(word) or keys.size < @options.max_branches
+    key: Text = if word == "#" or word.has('7') or not has_room { "*" } else { word }
+    below.retain(group => group.path[i] == key)
+    path.push(key)
+  }
+
+  var evicted: Group? = none
+  if below.size == @options.max_leaf_clusters {
+    evicted = below[0]
+  } else if @groups.size == @options.max_clusters {
+    evicted = @groups[0]
+  }
+
+  @groups.retain(group => group.id != evicted?.id)
+  @created += 1
+  group = Group { id: @created, version: 1, count: 1, tokens: copy words, path }
+  @groups.push(group)
+  Outcome { group, change: :created, evicted }
+}
+
+fn Group.text(self) -> Text { "{@id} v{@version} x{@count}: {@tokens.join(" ")}" }
+
+fn text_of(cluster: drain.Cluster) -> Text {
+  template = cluster.template
+  tokens: List<Text> = template.tokens.map(token => match token {
+    :word(word) => word
+    :slot(:learned) => "*"
+    :slot(:marked) => "#"
+  })
+
+  "{template.cluster_id} v{template.version} x{cluster.count}: {tokens.join(" ")}"
+}
+
+// The words are few, so that messages often overlap.
+const vocabulary: List<Text> = ["a", "a", "a", "b", "b", "é", "<*>", "x7", "$1", "$2"]
+const gaps: List<Text> = [" ", " ", " ", " ", "  ", "\t", "\r\n"]
+
+fn stream(seed: u64, max_words: Small) -> List<Text> {
+  var rng = random.new(seed)
+  List.filled_by(150, _ => {
+    var message = ""
+    word_count = if rng.below(3) == 0 { rng.below(max_words + 1) } else { max_words }
+    for position in 0..=word_count {
+      if 0 < position < word_count or rng.below(5) == 0 { message.add(gaps[rng.below(gaps.size)]) }
+      if position < word_count { message.add(vocabulary[rng.below(vocabulary.size)]) }
+    }
+
+    message
+  })
+}
+
+test "the miner agrees with the model" (options: Options, seed: u64, max_words: Small) {
+  var miner = Miner.new(options.settings()), model = Model { options }
+  for message in stream(seed, max_words) {
+    mined = miner.add(message)
+    expected = model.add(message)
+    cluster = miner.cluster(mined.template.cluster_id) else panic("its cluster should be live")
+    expect text_of(cluster) == expected.group.text() and cluster.template == mined.template
+    expect mined.change == expected.change
+    expect mined.evicted.map(text_of) == expected.evicted.map(group => group.text())
+    expect miner.clusters().map(text_of)
+      == model.groups.sorted_by(group => group.id).map(group => group.text())
+  }
+}
+
+test "the limits hold and the counts add up" (options: Options, seed: u64, max_words: Small) {
+  var miner = Miner.new(options.settings()), evicted = List<drain.Cluster>()
+  for index, message in stream(seed, max_words) {
+    if miner.add(message).evicted is some(cluster) { evicted.push(cluster) }
+    live = miner.clusters()
+    expect live.size <= options.max_clusters
+    expect (live + evicted).sum(cluster => cluster.count) == index + 1
+    expect miner.messages_seen == index + 1 and miner.evicted_clusters == evicted.size
+    expect miner.evicted_messages == evicted.sum(cluster => cluster.count)
+  }
+}
+
+test "every message is restored from templates that are stored once" (
+  options: Options,
+  seed: u64,
+  max_words: Small,
+) {
+  messages = stream(seed, max_words)
+  var miner = Miner.new(options.settings()), templates = Map<(Int, Int), drain.Template>()
+  records = messages.map(message => {
+    mined = miner.add(message)
+    key = (mined.template.cluster_id, mined.template.version)
+    expect templates.has(key) == (mined.change == :unchanged)
+    if mined.change != :unchanged { templates[key] = mined.template }
+    (key, mined.parameters)
+  })
+
+  expect records.map(((key, parameters)) => templates[key].fill(parameters)) == messages
+}
+
+test "a repeated message makes no new cluster while its last one lives" (
+  options: Options,
+  seed: u64,
+  max_words: Small,
+) {
+  var miner = Miner.new(options.settings()), homes = Map<Text, Int>()
+  for message in stream(seed, max_words) {
+    has_home = homes.get(message) is some(id) and miner.cluster(id) is not none
+    mined = miner.add(message)
+    expect not (has_home and mined.change == :created)
+    homes[message] = mined.template.cluster_id
+  }
+}
+
+fn mine(options: Options, messages: [Text]) -> List<Mined> {
+  var miner = Miner.new(options.settings())
+  messages.map(message => miner.add(message))
+}
+
+test "a replay gives the same results" (options: Options, seed: u64, max_words: Small) {
+  messages = stream(seed, max_words)
+  expect mine(options, messages) == mine(options, messages)
+}
+
+test "any texts come back exactly" (options: Options, messages: List<Text>) {
+  expect mine(options, messages).map(mined => mined.template.fill(mined.parameters)) == messages
+}
