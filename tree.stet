@@ -1,18 +1,17 @@
 // Drain's tree, which finds the clusters that a message might belong to. The first level is keyed
 // on the number of words, and each further level on one leading word. The leaves hold cluster ids.
 
-import idmap { Id, IdMap }
 import ./matching { Word }
 
 pub type Limit = Int where it >= 1
 
-pub type NodeId = Id<Node>
+pub type NodeId { number: Int }
 
 // Where a node hangs, so that it can be taken off again.
 type Link = root(word_count: Int) | branch(parent: NodeId, word: Text) | wildcard(parent: NodeId)
 
 // The wildcard branch is for any word that doesn't get a branch of its own.
-pub type Node {
+type Node {
   link: Link,
   branches: Map<Text, NodeId> = Map(),
   wildcard: NodeId? = none,
@@ -23,7 +22,10 @@ pub type Tree {
   pub readonly leading_words: Size,
   pub readonly max_branches: Limit,
   roots: Map<Int, NodeId> = Map(),
-  nodes: IdMap<Node> = IdMap.new(),
+
+  // This isn't an IdMap, because a development build checks the whole of one at each change.
+  nodes: Map<NodeId, Node> = Map(),
+  nodes_added: Int = 0,
 }
 
 pub fn Tree.new(leading_words: Size, max_branches: Limit) -> Tree {
@@ -74,9 +76,9 @@ pub fn Tree.unfile(edit self, leaf: NodeId, cluster_id: Int) {
 pub fn Tree.prune(edit self, leaf: NodeId) {
   var id = leaf
   while @node(id).is_empty() {
-    decreases @nodes.size()
+    decreases @nodes.size
 
-    removed = @nodes.remove(id) else panic("the node was just looked at")
+    removed = @nodes.swap_remove(id) else panic("the node was just looked at")
     match removed.link {
       :root(word_count) => {
         @roots.swap_remove(word_count)
@@ -100,7 +102,7 @@ fn Node.is_empty(self) -> Bool {
 
 fn Tree.grow_root(edit self, word_count: Int) -> NodeId {
   if @roots.get(word_count) is some(root) { return root }
-  root = @nodes.add(Node { link: :root(word_count) })
+  root = @add_node(:root(word_count))
   @roots[word_count] = root
   root
 }
@@ -111,15 +113,22 @@ fn Tree.grow_child(edit self, parent: NodeId, word: Word) -> NodeId {
   // A word with a digit is likely to vary, and as a key it would keep its cluster from widening.
   may_vary = word.is_marked or has_digit(word.text)
   if not may_vary and @node(parent).branches.size < @max_branches {
-    child = @nodes.add(Node { link: :branch(parent, word.text) })
+    child = @add_node(:branch(parent, word.text))
     @node(parent).branches[word.text] = child
     return child
   }
 
   if @node(parent).wildcard is some(child) { return child }
-  child = @nodes.add(Node { link: :wildcard(parent) })
+  child = @add_node(:wildcard(parent))
   @node(parent).wildcard = child
   child
+}
+
+fn Tree.add_node(edit self, take link: Link) -> NodeId {
+  id = NodeId { number: @nodes_added }
+  @nodes_added += 1
+  @nodes[id] = Node { link }
+  id
 }
 
 fn Tree.node(self, id: NodeId) -> edit Node {

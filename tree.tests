@@ -33,7 +33,7 @@ test "words beyond the limit on branches share the wildcard" {
   var tree = Tree.new(leading_words: 1, max_branches: 2)
   for id, message in ["a x", "b x", "c x", "d x", "a y"] { tree.put(message, id) }
   expect tree.find("e x") == [2, 3] and tree.find("a x") == [0, 2, 3, 4]
-  expect tree.nodes.size() == 4
+  expect tree.nodes.size == 4
 }
 
 test "pruning removes just the nodes that lead to no cluster" {
@@ -44,13 +44,13 @@ test "pruning removes just the nodes that lead to no cluster" {
 
   tree.unfile(second, 2)
   tree.prune(second)
-  expect tree.find("a b c") == [1, 3] and tree.nodes.size() == 4
+  expect tree.find("a b c") == [1, 3] and tree.nodes.size == 4
 
   tree.unfile(second, 3)
   tree.prune(second)
-  expect tree.find("a b c") == [1] and tree.nodes.size() == 3
+  expect tree.find("a b c") == [1] and tree.nodes.size == 3
 
   tree.unfile(first, 1)
   tree.prune(first)
-  expect tree.nodes.size() == 0 and tree.roots.is_empty()
+  expect tree.nodes.size == 0 and tree.roots.is_empty()
 }

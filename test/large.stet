@@ -1,0 +1,53 @@
+// Runs the miner at sizes that the generated tests don't reach.
+
+import drain { Miner, Settings }
+import random
+
+fn main() {
+  long_stream()
+  long_message()
+}
+
+// Half of the messages have one of 50 wordings. The rest are noise, which keeps forcing evictions.
+fn long_stream() {
+  var miner = Miner.new(Settings { is_variable: drain.has_digit, max_clusters: 500 })
+  var rng = random.new(1), evicted = 0
+  for index in 0..500_000 {
+    message = if index % 2 == 0 { job_message(index / 2 % 50, index) } else { noise(edit rng) }
+    mined = miner.add(message)
+    if mined.template.fill(mined.parameters) != message { panic("a message was changed") }
+    if mined.evicted is some(cluster) { evicted += cluster.count }
+  }
+
+  live = miner.clusters()
+  if live.size != 500 { panic("the miner should be exactly full") }
+  if live.sum(cluster => cluster.count) + evicted != 500_000 { panic("the counts don't add up") }
+  if live.count(cluster => cluster.count == 5000) != 50 { panic("a busy cluster was disturbed") }
+}
+
+fn job_message(job: Int, index: Int) -> Text {
+  name = "{Char(u8('A' + job / 10))}{Char(u8('a' + job % 10))}"
+  "{name} {name}-job  {index} took\t{index % 97} ms"
+}
+
+fn noise(edit rng: random.Rng) -> Text {
+  var message = ""
+  for _ in 0..=rng.below(12) {
+    for _ in 0..6 { message.push_char(Char(u8('a' + rng.below(26)))) }
+    message.push(' ')
+  }
+
+  message
+}
+
+// A million words, each of which is a level of the tree.
+fn long_message() {
+  var miner = Miner.new(Settings { leading_words: 1_000_000, max_clusters: 1 })
+  start = "word  ".repeat(1_000_000)
+  for message in ["{start}one", "{start}two", "short"] {
+    mined = miner.add(message)
+    if mined.template.fill(mined.parameters) != message { panic("a message was changed") }
+  }
+
+  if miner.evicted_messages != 2 { panic("the long messages should have shared a cluster") }
+}
