@@ -85,6 +85,9 @@ pub fn Miner.new(take settings: Settings = Settings {}) -> Miner {
 
 // Learns from one message, and returns it as a template and its parameters.
 pub fn Miner.add(edit self, message: Str) -> Mined {
+  claim template.belong_together(result.template.tokens.value, result.parameters)
+  claim template.filled(result.template.tokens.value, result.parameters) == message.bytes
+
   parts = layout.split(message)
   words = parts.words.map(text => Word { text, is_marked: @settings.is_variable(text) })
   placed = if @closest(words) is some(id) { @join(id, words) } else { @create(words) }
@@ -123,6 +126,8 @@ fn Miner.closest(self, words: [Word]) -> Int? {
 type Placed { template: Template, change: Change, evicted: Cluster? = none }
 
 fn Miner.join(edit self, id: Int, words: [Word]) -> Placed {
+  claim matching.accepts_all(result.template.tokens.value, words)
+
   @messages_seen += 1
   @entry(id).latest_message = @messages_seen
   edit cluster = @entry(id).cluster
@@ -136,6 +141,8 @@ fn Miner.join(edit self, id: Int, words: [Word]) -> Placed {
 }
 
 fn Miner.create(edit self, words: [Word]) -> Placed {
+  claim matching.accepts_all(result.template.tokens.value, words)
+
   leaf = @tree.grow_leaf(words)
   evicted = @make_room(leaf)
 

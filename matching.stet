@@ -10,6 +10,8 @@ pub data Fit { similarity: F64, changes: Int }
 
 // Returns the tokens of a cluster that has seen only this message.
 pub fn first_tokens(words: [Word]) -> List<Token> {
+  claim accepts_all(result, words)
+
   words.map(word => if word.is_marked { Token.slot(:marked) } else { Token.word(word.text) })
 }
 
@@ -41,6 +43,8 @@ pub fn fit(tokens: [Token], words: [Word]) -> Fit {
 // they accept them all.
 pub fn widened(tokens: [Token], words: [Word]) -> List<Token>? {
   require tokens.size == words.size
+  claim (result is none) == accepts_all(tokens, words)
+  claim if result is some(wider) { accepts_all(wider, words) }
 
   if every position, token in tokens { accepts(token, words[position]) } { return none }
 
@@ -54,5 +58,15 @@ fn accepts(token: Token, word: Word) -> Bool {
     :word(fixed) => fixed == word.text
     :slot(:marked) => word.is_marked
     :slot(:learned) => true
+  }
+}
+
+// Whether the tokens need no widening for this message.
+pub spec fn accepts_all(tokens: [Token], words: [Word]) -> Bool {
+  tokens.size == words.size and every position, token in tokens {
+    match token {
+      :word(fixed) => fixed == words[position].text
+      :slot(origin) => origin is :learned or words[position].is_marked
+    }
   }
 }

@@ -42,6 +42,9 @@ pub fn Template.slot_count(self) -> Int { @tokens.count(token => token is :slot(
 
 // Returns the message that these parameters were taken from.
 pub fn Template.fill(self, parameters: Parameters) -> Text fails FillError {
+  claim succeeds == belong_together(@tokens.value, parameters)
+  claim if succeeds { result.bytes == filled(@tokens.value, parameters) }
+
   slots = @slot_count()
   if parameters.values.size != slots { fail :wrong_value_count(slots, parameters.values.size) }
   for position, _ in parameters.spacing {
@@ -49,7 +52,10 @@ pub fn Template.fill(self, parameters: Parameters) -> Text fails FillError {
   }
 
   var words = List<Str>(), used = 0
-  for token in @tokens.value {
+  for position, token in @tokens.value {
+    invariant used == @tokens.value[..position].count(each => each is :slot(_))
+    invariant words == substituted(@tokens.value[..position], parameters.values[..used])
+
     match token {
       :word(word) => words.push(word)
       :slot(_) => {
@@ -65,11 +71,47 @@ pub fn Template.fill(self, parameters: Parameters) -> Text fails FillError {
 // Takes the parameters from a message that has all of the tokens' fixed words.
 pub fn parameters_of(take message: Layout, tokens: [Token]) -> Parameters {
   require message.words.size == tokens.size
+  claim result.values.size == tokens.count(token => token is :slot(_))
+  claim identical(result.spacing, old message.spacing)
+  claim if covers(tokens, old message.words) {
+    substituted(tokens, result.values) == old message.words
+  }
 
   var values = List<Text>()
   for position, token in tokens {
+    invariant values.size == tokens[..position].count(each => each is :slot(_))
+    invariant if covers(tokens, message.words) {
+      substituted(tokens[..position], values) == message.words[..position]
+    }
+
     if token is :slot(_) { values.push(message.words[position]) }
   }
 
   Parameters { values, spacing: message.spacing }
+}
+
+// Whether the message has each of the tokens' fixed words, in the same place.
+pub spec fn covers(tokens: [Token], words: [Str]) -> Bool {
+  tokens.size == words.size and every position, token in tokens {
+    if token is :word(word) { word == words[position] }
+  }
+}
+
+pub spec fn belong_together(tokens: [Token], parameters: Parameters) -> Bool {
+  parameters.values.size == tokens.count(token => token is :slot(_))
+    and every position, _ in parameters.spacing { 0 <= position <= tokens.size }
+}
+
+// The message that some tokens and their parameters stand for.
+pub spec fn filled(tokens: [Token], parameters: Parameters) -> [u8] {
+  layout.joined(substituted(tokens, parameters.values), parameters.spacing)
+}
+
+// The tokens' words, with the values in their slots.
+pub spec fn substituted(tokens: [Token], values: [Text]) -> [Str] {
+  token = tokens.last() else return []
+  earlier = tokens[..tokens.size - 1]
+  if token is :word(word) { return substituted(earlier, values) + [word[..]] }
+  value = values.last() else return []
+  substituted(earlier, values[..values.size - 1]) + [value[..]]
 }
