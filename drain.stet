@@ -74,8 +74,12 @@ pub type Miner {
   recency: Lru<Int, ()>,
   next_id: Int = 1,
 }
+  claim @live.values().sum(entry => entry.cluster.count) + @evicted_messages == @messages_seen
+  claim every id, _ in @live { id < @next_id }
 
 pub fn Miner.new(take settings: Settings = Settings {}) -> Miner {
+  claim result.messages_seen == 0 and result.evicted_messages == 0 and result.evicted_clusters == 0
+
   Miner {
     tree: Tree.new(settings.leading_words, settings.max_branches),
     recency: Lru.new(max_entries: settings.max_clusters, max_weight: 0),
@@ -87,6 +91,9 @@ pub fn Miner.new(take settings: Settings = Settings {}) -> Miner {
 pub fn Miner.add(edit self, message: Str) -> Mined {
   claim template.belong_together(result.template.tokens.value, result.parameters)
   claim template.filled(result.template.tokens.value, result.parameters) == message.bytes
+  claim @messages_seen == old @messages_seen + 1
+  claim @evicted_messages == old @evicted_messages + (result.evicted?.count else 0)
+  claim @evicted_clusters == old @evicted_clusters + Int(result.evicted is not none)
 
   parts = layout.split(message)
   words = parts.words.map(text => Word { text, is_marked: @settings.is_variable(text) })
@@ -102,6 +109,8 @@ pub fn Miner.cluster(self, id: Int) -> Cluster? { (try @live.get(id)).cluster }
 
 // Returns the live clusters, oldest first.
 pub fn Miner.clusters(self) -> List<Cluster> {
+  claim result.sum(cluster => cluster.count) + @evicted_messages == @messages_seen
+
   @live.map((_, entry) => entry.cluster).sorted_by(cluster => cluster.template.cluster_id)
 }
 
@@ -128,9 +137,10 @@ type Placed { template: Template, change: Change, evicted: Cluster? = none }
 fn Miner.join(edit self, id: Int, words: [Word]) -> Placed {
   claim matching.accepts_all(result.template.tokens.value, words)
 
+  edit entry = @live.get(id) else panic("the closest cluster is a live one")
   @messages_seen += 1
-  @entry(id).latest_message = @messages_seen
-  edit cluster = @entry(id).cluster
+  entry.latest_message = @messages_seen
+  edit cluster = entry.cluster
   cluster.count += 1
   tokens = matching.widened(cluster.template.tokens.value, words)
     else return Placed { template: cluster.template, change: :unchanged }
@@ -182,6 +192,6 @@ fn Miner.evict(edit self, id: Int) -> Entry {
   entry
 }
 
-fn Miner.entry(self, id: Int) -> edit Entry {
+fn Miner.entry(self, id: Int) -> read Entry {
   @live.get(id) else panic("the tree has only live clusters")
 }
