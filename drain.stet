@@ -76,12 +76,19 @@ pub type Miner {
 }
   claim @live.values().sum(entry => entry.cluster.count) + @evicted_messages == @messages_seen
   claim every id, _ in @live { id < @next_id }
+  claim @live.size <= @settings.max_clusters
+
+  // The tree has claims of its own, that it keeps to these two limits.
+  claim @tree.max_branches == @settings.max_branches
+  claim @tree.max_leaf_clusters == @settings.max_leaf_clusters
+  claim every pub method { identical(@settings, old @settings) }
 
 pub fn Miner.new(take settings: Settings = Settings {}) -> Miner {
+  claim identical(result.settings, old settings)
   claim result.messages_seen == 0 and result.evicted_messages == 0 and result.evicted_clusters == 0
 
   Miner {
-    tree: Tree.new(settings.leading_words, settings.max_branches),
+    tree: Tree.new(settings.leading_words, settings.max_branches, settings.max_leaf_clusters),
     recency: Lru.new(max_entries: settings.max_clusters, max_weight: 0),
     settings,
   }
@@ -109,6 +116,7 @@ pub fn Miner.cluster(self, id: Int) -> Cluster? { (try @live.get(id)).cluster }
 
 // Returns the live clusters, oldest first.
 pub fn Miner.clusters(self) -> List<Cluster> {
+  claim result.size <= @settings.max_clusters
   claim result.sum(cluster => cluster.count) + @evicted_messages == @messages_seen
 
   @live.map((_, entry) => entry.cluster).sorted_by(cluster => cluster.template.cluster_id)
@@ -176,22 +184,24 @@ fn Miner.make_room(edit self, leaf: NodeId) -> Entry? {
   if neighbors.size >= @settings.max_leaf_clusters {
     id = neighbors.min_by(id => @entry(id).latest_message) else panic("a full leaf isn't empty")
     @recency.remove(id)
-    return @evict(id)
+    @tree.unfile(leaf, id)
+    return @retire(id)
   }
 
   if @live.size < @settings.max_clusters { return none }
   (id, _) = @recency.pop_oldest() else panic("every live cluster has a place in the order")
-  @evict(id)
+  @tree.unfile(@entry(id).leaf, id)
+  @retire(id)
 }
 
-fn Miner.evict(edit self, id: Int) -> Entry {
+// Moves a cluster's count from the live clusters to the evicted ones.
+fn Miner.retire(edit self, id: Int) -> Entry {
   entry = @live.swap_remove(id) else panic("only a live cluster is chosen for eviction")
-  @tree.unfile(entry.leaf, id)
   @evicted_clusters += 1
   @evicted_messages += entry.cluster.count
   entry
 }
 
 fn Miner.entry(self, id: Int) -> read Entry {
-  @live.get(id) else panic("the tree has only live clusters")
+  @live.get(id) else panic("the tree and the order have only live clusters")
 }

@@ -21,15 +21,18 @@ type Node {
 pub type Tree {
   pub readonly leading_words: Size,
   pub readonly max_branches: Limit,
+  pub readonly max_leaf_clusters: Limit,
   roots: Map<Int, NodeId> = Map(),
 
   // This isn't an IdMap, because a development build checks the whole of one at each change.
   nodes: Map<NodeId, Node> = Map(),
   nodes_added: Int = 0,
 }
+  claim every _, node in @nodes { node.branches.size <= @max_branches }
+  claim every _, node in @nodes { node.cluster_ids.size <= @max_leaf_clusters }
 
-pub fn Tree.new(leading_words: Size, max_branches: Limit) -> Tree {
-  Tree { leading_words, max_branches }
+pub fn Tree.new(leading_words: Size, max_branches: Limit, max_leaf_clusters: Limit) -> Tree {
+  Tree { leading_words, max_branches, max_leaf_clusters }
 }
 
 pub fn has_digit(word: Str) -> Bool { word.bytes.any(byte => byte.is_digit()) }
@@ -63,11 +66,21 @@ pub fn Tree.grow_leaf(edit self, words: [Word]) -> NodeId {
 pub fn Tree.cluster_ids(self, leaf: NodeId) -> [Int] { @node(leaf).cluster_ids }
 
 pub fn Tree.file(edit self, leaf: NodeId, cluster_id: Int) {
+  proved require @has_room(leaf)
+
   @node(leaf).cluster_ids.push(cluster_id)
 }
 
 // Takes a cluster out of its leaf. The leaf stays until it's pruned.
 pub fn Tree.unfile(edit self, leaf: NodeId, cluster_id: Int) {
+  claim every other: NodeId {
+    if (old self).has_room(other) { @has_room(other) }
+  }
+
+  claim if (old @nodes).get(leaf) is some(node) and node.cluster_ids.has(cluster_id) {
+    @has_room(leaf)
+  }
+
   @node(leaf).cluster_ids.retain(id => id != cluster_id)
 }
 
@@ -133,4 +146,8 @@ fn Tree.add_node(edit self, take link: Link) -> NodeId {
 
 fn Tree.node(self, id: NodeId) -> edit Node {
   @nodes.get(id) else panic("a node's id is only kept while the node is in the tree")
+}
+
+pub spec fn Tree.has_room(self, leaf: NodeId) -> Bool {
+  if @nodes.get(leaf) is some(node) { node.cluster_ids.size < @max_leaf_clusters } else { true }
 }

@@ -14,7 +14,7 @@ fn Tree.find(self, message: Str) -> List<Int> {
 }
 
 test "a cluster is found by its length and its leading words" {
-  var tree = Tree.new(leading_words: 2, max_branches: 9)
+  var tree = Tree.new(leading_words: 2, max_branches: 9, max_leaf_clusters: 9)
   for id, message in ["a b c", "a b d", "a x c", "a b c d", "a", ""] { tree.put(message, id) }
   expect tree.find("a b z") == [0, 1] and tree.find("a x z") == [2] and tree.find("a b y z") == [3]
   expect tree.find("a") == [4] and tree.find("") == [5]
@@ -22,7 +22,7 @@ test "a cluster is found by its length and its leading words" {
 }
 
 test "a leading word that's marked or has a digit stands for any word" {
-  var tree = Tree.new(leading_words: 2, max_branches: 9)
+  var tree = Tree.new(leading_words: 2, max_branches: 9, max_leaf_clusters: 9)
   tree.put(each("#x up", "eth0 up"), 1)
   tree.put("lo up", 2)
   expect tree.find("wifi up") == [1] and tree.find("lo up") == [1, 2]
@@ -30,14 +30,14 @@ test "a leading word that's marked or has a digit stands for any word" {
 }
 
 test "words beyond the limit on branches share the wildcard" {
-  var tree = Tree.new(leading_words: 1, max_branches: 2)
+  var tree = Tree.new(leading_words: 1, max_branches: 2, max_leaf_clusters: 9)
   for id, message in ["a x", "b x", "c x", "d x", "a y"] { tree.put(message, id) }
   expect tree.find("e x") == [2, 3] and tree.find("a x") == [0, 2, 3, 4]
   expect tree.nodes.size == 4
 }
 
 test "pruning removes just the nodes that lead to no cluster" {
-  var tree = Tree.new(leading_words: 2, max_branches: 9)
+  var tree = Tree.new(leading_words: 2, max_branches: 9, max_leaf_clusters: 9)
   first = tree.put("a b c", 1)
   second = tree.put("a 7 c", 2)
   tree.put("a 8 c", 3)
