@@ -98,6 +98,11 @@ pub fn Miner.new(take settings: Settings = Settings {}) -> Miner {
 pub fn Miner.add(edit self, message: Str) -> Mined {
   claim template.belong_together(result.template.tokens.value, result.parameters)
   claim template.filled(result.template.tokens.value, result.parameters) == message.bytes
+
+  claim every position, word in layout.split(message).words {
+    if (old @settings).is_variable(word) { result.template.tokens.get(position) is some(:slot(_)) }
+  }
+
   claim @messages_seen == old @messages_seen + 1
   claim @evicted_messages == old @evicted_messages + (result.evicted?.count else 0)
   claim @evicted_clusters == old @evicted_clusters + Int(result.evicted is not none)

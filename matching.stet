@@ -55,7 +55,7 @@ pub fn widened(tokens: [Token], words: [Word]) -> List<Token>? {
 
 fn accepts(token: Token, word: Word) -> Bool {
   match token {
-    :word(fixed) => fixed == word.text
+    :word(fixed) => not word.is_marked and fixed == word.text
     :slot(:marked) => word.is_marked
     :slot(:learned) => true
   }
@@ -65,7 +65,7 @@ fn accepts(token: Token, word: Word) -> Bool {
 pub spec fn accepts_all(tokens: [Token], words: [Word]) -> Bool {
   tokens.size == words.size and every position, token in tokens {
     match token {
-      :word(fixed) => fixed == words[position].text
+      :word(fixed) => not words[position].is_marked and fixed == words[position].text
       :slot(origin) => origin is :learned or words[position].is_marked
     }
   }
