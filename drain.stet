@@ -2,6 +2,8 @@
 
 pub module
 
+must only panic explicitly
+
 import lru { Lru }
 import ./layout
 import ./matching { Word }
@@ -76,6 +78,7 @@ pub type Miner {
 }
   claim @live.values().sum(entry => entry.cluster.count) + @evicted_messages == @messages_seen
   claim every id, _ in @live { id < @next_id }
+  claim @evicted_messages >= 0 and every _, entry in @live { entry.cluster.count >= 1 }
   claim @live.size <= @settings.max_clusters
 
   // The tree has claims of its own, that it keeps to these two limits.
@@ -130,10 +133,18 @@ pub fn Miner.clusters(self) -> List<Cluster> {
 // Returns the most similar cluster that meets the threshold. A tie goes to the one that needs the
 // least widening, and then to the oldest.
 fn Miner.closest(self, words: [Word]) -> Int? {
+  claim if result is some(id) { @has_cluster_of_length(id, words.size) }
+
   var best: (F64, Int, Int)? = none
   for leaf in @tree.leaves_matching(words) {
+    invariant if best is some(rank) { @has_cluster_of_length(rank.2, words.size) }
+
     for id in @tree.cluster_ids(leaf) {
-      fit = matching.fit(@entry(id).cluster.template.tokens.value, words)
+      invariant if best is some(rank) { @has_cluster_of_length(rank.2, words.size) }
+
+      tokens = @entry(id).cluster.template.tokens.value
+      if tokens.size != words.size { panic("the tree keeps clusters of different lengths apart") }
+      fit = matching.fit(tokens, words)
       if fit.similarity < @settings.threshold { continue }
       rank = (-fit.similarity, fit.changes, id)
       if best is some(best_rank) and best_rank < rank { continue }
@@ -148,9 +159,10 @@ fn Miner.closest(self, words: [Word]) -> Int? {
 type Placed { template: Template, change: Change, evicted: Cluster? = none }
 
 fn Miner.join(edit self, id: Int, words: [Word]) -> Placed {
+  proved require @has_cluster_of_length(id, words.size)
   claim matching.accepts_all(result.template.tokens.value, words)
 
-  edit entry = @live.get(id) else panic("the closest cluster is a live one")
+  edit entry = @live[id]
   @messages_seen += 1
   entry.latest_message = @messages_seen
   edit cluster = entry.cluster
@@ -209,4 +221,8 @@ fn Miner.retire(edit self, id: Int) -> Entry {
 
 fn Miner.entry(self, id: Int) -> read Entry {
   @live.get(id) else panic("the tree and the order have only live clusters")
+}
+
+spec fn Miner.has_cluster_of_length(self, id: Int, word_count: Int) -> Bool {
+  @live.get(id) is some(entry) and entry.cluster.template.tokens.size == word_count
 }
