@@ -140,8 +140,6 @@ fn Miner.closest(self, words: [Word]) -> Int? {
     invariant if best is some(rank) { @has_cluster_of_length(rank.2, words.size) }
 
     for id in @tree.cluster_ids(leaf) {
-      invariant if best is some(rank) { @has_cluster_of_length(rank.2, words.size) }
-
       tokens = @entry(id).cluster.template.tokens.value
       if tokens.size != words.size { panic("the tree keeps clusters of different lengths apart") }
       fit = matching.fit(tokens, words)

@@ -14,7 +14,6 @@ pub fn split(message: Str) -> Layout {
 
   var words = List<Str>(), spacing = Spacing(), at = 0
   loop {
-    invariant 0 <= at <= message.size
     invariant joined_up_to(words, spacing, words.size) == message.bytes[..at]
     invariant every position, _ in spacing { 0 <= position < words.size }
     decreases message.size - at

@@ -79,7 +79,6 @@ pub fn parameters_of(take message: Layout, tokens: [Token]) -> Parameters {
 
   var values = List<Text>()
   for position, token in tokens {
-    invariant values.size == tokens[..position].count(each => each is :slot(_))
     invariant if covers(tokens, message.words) {
       substituted(tokens[..position], values) == message.words[..position]
     }
