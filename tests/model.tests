@@ -116,7 +116,7 @@ fn text_of(cluster: drain.Cluster) -> Text {
 }
 
 // The words are few, so that messages often overlap.
-const vocabulary: List<Text> = ["a", "a", "a", "b", "b", "é", "<*>", "x7", "$1", "$2"]
+const vocabulary: List<Text> = ["a", "a", "a", "b", "b", "é", "<*>", "x7", "$1", "$x"]
 const gaps: List<Text> = [" ", " ", " ", " ", "  ", "\t", "\r\n"]
 
 fn stream(seed: u64, max_words: Small) -> List<Text> {
