@@ -1,5 +1,7 @@
 // A template, and the parameters that turn it back into a message.
 
+import bytes { Bytes }
+import json { Json }
 import ./layout { Layout, Spacing }
 
 // Why a position is a slot. It's `marked` while the user's function has marked every word that
@@ -12,6 +14,10 @@ pub type Token = word(Text) | slot(Origin)
 // One version of a cluster's wording. It never changes, and a copy shares its tokens, so it's cheap
 // to keep one with each message.
 pub data Template { cluster_id: Int, version: Int, tokens: Frozen<List<Token>> }
+
+// A template is saved as its parts, since its text would lose some of them.
+Template is Json
+Template is Bytes
 
 // What a message has that its template doesn't: a value for each slot, in order, and any unusual
 // whitespace.
