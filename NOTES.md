@@ -12,3 +12,13 @@
 5. A word that I mark as variable never becomes part of a template's wording.
 6. A cluster's id and a version name one template for good, so I only have to store it once.
 7. Replaying a stream with the same settings gives the same results.
+
+## Other rules
+- Cluster ids and versions start at 1. An id is never reused, so a wording that returns after its cluster was evicted gets a new id and a new count.
+- Whitespace is space, tab, line feed, carriage return and form feed. Any other space, such as a no-break one, is part of a word.
+- Words are compared exactly, so case and punctuation matter.
+- Empty and blank messages are counted, and share one cluster whose template has no words.
+- If every position is left out of the similarity, as when all the words are marked, it's 1.
+- The first unmarked word in a marked slot makes it a learned slot. That's a new version, though it prints the same.
+- `fill` can't tell a template's own parameters from others of the same shape.
+- The limits count clusters and not bytes. A message may be of any length, and a cluster keeps its fixed words.

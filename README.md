@@ -1,3 +1,107 @@
 # drain
 
-Learns the fixed wording and variable slots in a stream of messages, by the Drain method.
+A Stet package that learns the fixed wording and variable slots in a stream of messages, by the
+Drain method. Each message comes back as a template and its parameters, which reproduce it exactly.
+Use it to condense logs, or to group the descriptions on a bank statement.
+
+Add it with `stet add PATH/TO/drain text/drain`, and then:
+
+```stet
+import text/drain { Miner, Settings }
+
+fn main() {
+  var miner = Miner.new(Settings { threshold: 0.5, is_variable: drain.has_digit })
+  _ = miner.add("CARD PAYMENT TO TESCO 12.40")
+  _ = miner.add("ATM WITHDRAWAL 50.00")
+  mined = miner.add("CARD PAYMENT TO ALDI   7.15")
+
+  Console.print("{mined.template}")                     // CARD PAYMENT TO <*> <*>
+  Console.print(mined.parameters.values.join(", "))     // ALDI, 7.15
+  Console.print(mined.template.fill(mined.parameters))  // CARD PAYMENT TO ALDI   7.15
+
+  // 2 CARD PAYMENT TO <*> <*>
+  // 1 ATM WITHDRAWAL <*>
+  for cluster in miner.clusters() { Console.print("{cluster.count} {cluster.template}") }
+}
+```
+
+demo/main.stet prints the templates of the lines that it reads:
+
+    stet build demo/main.stet -o tmp/demo
+    tmp/demo < demo/sample.log
+
+## Calls
+
+| Call | What it does |
+|-|-|
+| `Miner.new(settings)` | Makes an empty miner. The settings may be left out. |
+| `miner.add(message)` | Learns from a message. It returns its `template` and `parameters`, the `change` to the template (`created`, `widened` or `unchanged`), and any cluster that was `evicted` to make room. |
+| `template.fill(parameters)` | Returns the message, and needs no miner. It fails if the values or the whitespace don't fit the template. |
+| `miner.clusters()`, `miner.cluster(id)` | Return the live clusters, oldest first, or one of them. Each has a `template` and a `count`. |
+| `miner.messages_seen`, `miner.evicted_messages`, `miner.evicted_clusters` | The totals so far. |
+
+A template never changes: widening a cluster makes a new one, with the same `cluster_id` and the next
+`version`. So to condense a stream, store the template whenever `change` isn't `unchanged`, and for
+each message store those two numbers and the parameters. The numbers only mean something for the
+miner that gave them. Templates and parameters can be saved as JSON or bytes, but a miner can't. A
+template's printed form is for people, since a message may have `<*>` as a word.
+
+## Settings
+
+| Setting | Default | Meaning |
+|-|-|-|
+| `threshold` | 0.4 | The least similarity, from 0 to 1, at which a message joins a cluster. |
+| `is_variable` | marks nothing | A named function that marks a word as always a slot, such as `drain.has_digit`. |
+| `max_clusters` | 10,000 | The most live clusters. |
+| `max_leaf_clusters` | 1,000 | The most clusters in one leaf of the tree, which a message is compared with one by one. |
+| `leading_words` | 1 | How many words at the start of a message the tree is keyed on. |
+| `max_branches` | 100 | The most words that a node has a branch for, apart from its wildcard. |
+
+A limit is at least 1, and a setting that's out of range panics. To check a number from outside, use
+`drain.Limit.of(n)` or `drain.Similarity.of(x)`, which return none.
+
+## How messages are grouped
+
+1. **Words.** A message is split at ASCII whitespace. Whitespace has no effect on grouping, and any
+   that isn't a single space between two words goes in `parameters.spacing`.
+2. **Candidates.** The tree finds the clusters with the same number of words and the same leading
+   words. A new cluster's leading word is filed under a wildcard, which any word matches, if it's
+   marked, has a digit, or finds no room for a branch.
+3. **Similarity** is the share of positions at which the message has the template's fixed word. A
+   marked word is left out of the share where the cluster has only ever had marked words, so that
+   timestamps and ids count neither for nor against a match.
+4. **The closest candidate** that meets the threshold takes the message, and its words that differ
+   become slots. A tie goes to the one that changes least, and then to the oldest. If none meets the
+   threshold, the message starts a new cluster.
+5. **Eviction.** A new cluster in a full leaf evicts the one there that has waited longest for a
+   message. Otherwise, in a full miner, it evicts the one that has waited longest of all.
+
+Grouping is a heuristic, and depends on the order of arrival. It's better and faster if you leave out
+a header that every line has, such as a timestamp.
+
+## What's proved
+
+These are about calls that return. The miner panics if its tree, its eviction order and its clusters
+ever disagree, and that this never happens is only tested.
+
+- Filling the template and parameters that `add` returned gives the message, byte for byte, whatever
+  was added before or after it (proved.stet).
+- Each `add` counts one message, and the live clusters' counts plus `evicted_messages` equal
+  `messages_seen`. `evicted_messages` grows by just the count of the cluster that `add` reports as
+  evicted.
+- There are never more than `max_clusters` live clusters. No leaf lists more than
+  `max_leaf_clusters`, and no node has branches for more than `max_branches` words. That each live
+  cluster is listed in its leaf, and that empty nodes are removed, is only tested.
+- A word that `is_variable` marks is a slot in the template that's returned for its message.
+
+## What's only tested
+
+- Which cluster a message joins, how it's widened, and which is evicted. These are compared with a
+  plain model on generated streams (tests/model.tests).
+- An id and a version name one template, and a replay gives the same results.
+- A repeated message starts no new cluster while its last one is live.
+- Saving and loading a template and its parameters.
+- Half a million messages with constant eviction, and a message of a million words (test/large.stet).
+
+On one core, the demo mines a million lines of 300 wordings in under half a second. A million lines
+of random words, which keep the miner full, take about 20 seconds and 40 MB.
