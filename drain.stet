@@ -45,7 +45,11 @@ pub data Settings {
 fn marks_nothing(_word: Str) -> Bool { false }
 
 // A ready-made `is_variable`, which marks most numbers, dates, addresses and ids.
-pub fn has_digit(word: Str) -> Bool { tree.has_digit(word) }
+pub fn has_digit(word: Str) -> Bool {
+  claim result == any byte in word.bytes { '0' <= byte <= '9' }
+
+  tree.has_digit(word)
+}
 
 // A group of messages, with a template that fits them all.
 pub data Cluster { template: Template, count: Int }

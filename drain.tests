@@ -7,6 +7,31 @@ fn Miner.summary(self) -> List<Text> {
   @clusters().map(cluster => "{cluster.count}: {cluster.template}")
 }
 
+test "the defaults are those in README.md" {
+  settings = each(Settings {}, Miner.new().settings)
+  expect settings.threshold == 0.4 and settings.leading_words == 1
+  expect settings.max_clusters == 10_000 and settings.max_leaf_clusters == 1_000
+  expect settings.max_branches == 100
+  expect not settings.is_variable(each("word", "12.40", "<*>"))
+}
+
+test "by default, two words in five are enough to join a cluster, and one in three isn't" {
+  var miner = Miner.new()
+  expect miner.ids(["a b c d e", "a b x y z", "a b c", "a y z"]) == [1, 1, 2, 3]
+}
+
+test "each of the ten digits counts, wherever it stands" {
+  digit = each(0..10)
+  word = each("{digit}", "{digit}x", "x{digit}", "é{digit}x")
+  expect has_digit(word)
+
+  var miner = Miner.new()
+  expect miner.ids(["{word} has started", "web has started"]) == [1, 1]
+}
+
+// The slash and the colon are on either side of the digits in ASCII.
+expect not has_digit(each("", "word", "/", ":", "٣", "²"))
+
 test "words that differ become slots" {
   var miner = Miner.new()
   first = miner.add("user ann logged in")

@@ -6,6 +6,7 @@ import random
 fn main() {
   long_stream()
   long_message()
+  default_limits()
 }
 
 // Half of the messages have one of 50 wordings. The rest are noise, which keeps forcing evictions.
@@ -50,4 +51,19 @@ fn long_message() {
   }
 
   if miner.evicted_messages != 2 { panic("the long messages should have shared a cluster") }
+}
+
+// Fills a miner that has the default settings, first in one leaf and then as a whole.
+fn default_limits() {
+  var miner = Miner.new()
+  for index in 0..1_001 { _ = miner.add("job a{index} b{index}") }
+  if miner.clusters().size != 1_000 { panic("a leaf should hold 1,000 clusters") }
+
+  // Each length has leaves of its own, so none of these fills up.
+  for length in 4..104 {
+    for index in 0..100 { _ = miner.add("w{index} ".repeat(length)) }
+  }
+
+  if miner.clusters().size != 10_000 { panic("a miner should hold 10,000 clusters") }
+  if miner.evicted_clusters != 1_001 { panic("each of the first clusters should have gone") }
 }
