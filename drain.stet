@@ -86,6 +86,13 @@ pub type Miner {
   claim @evicted_messages >= 0 and every _, entry in @live { entry.cluster.count >= 1 }
   claim @live.size <= @settings.max_clusters
 
+  // No live template has a marked word in its wording.
+  claim every _, entry in @live {
+    every token in entry.cluster.template.tokens.value {
+      if token is :word(word) { not @settings.is_variable(word) }
+    }
+  }
+
   // The tree has claims of its own, that it keeps to these two limits.
   claim @tree.max_branches == @settings.max_branches
   claim @tree.max_leaf_clusters == @settings.max_leaf_clusters
@@ -107,7 +114,9 @@ pub fn Miner.add(edit self, message: Str) -> Mined {
   claim template.belong_together(result.template.tokens.value, result.parameters)
   claim template.filled(result.template.tokens.value, result.parameters) == message.bytes
 
-  claim every position, word in layout.split(message).words {
+  // The template has a token for each word, and a slot for each word that's marked.
+  claim result.template.tokens.size == message.bytes.word_list().size
+  claim every position, word in message.words().list() {
     if (old @settings).is_variable(word) { result.template.tokens.get(position) is some(:slot(_)) }
   }
 
@@ -179,6 +188,7 @@ fn Miner.join(edit self, id: Int, words: [Word]) -> Placed {
 }
 
 fn Miner.create(edit self, words: [Word]) -> Placed {
+  proved require every word in words { word.is_marked == @settings.is_variable(word.text) }
   claim matching.accepts_all(result.template.tokens.value, words)
 
   leaf = @tree.grow_leaf(words)
