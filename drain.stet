@@ -82,7 +82,7 @@ pub type Miner {
   next_id: Int = 1,
 }
   claim @live.values().sum(entry => entry.cluster.count) + @evicted_messages == @messages_seen
-  claim every id, _ in @live { id < @next_id }
+  claim every id, entry in @live { id < @next_id and entry.cluster.template.cluster_id == id }
   claim @evicted_messages >= 0 and every _, entry in @live { entry.cluster.count >= 1 }
   claim @live.size <= @settings.max_clusters
 
@@ -120,6 +120,18 @@ pub fn Miner.add(edit self, message: Str) -> Mined {
     if (old @settings).is_variable(word) { result.template.tokens.get(position) is some(:slot(_)) }
   }
 
+  // A message only joins a cluster that was live, and at least as similar as the threshold.
+  claim if result.change is not :created {
+    (old self).cluster(result.template.cluster_id) is some(joined)
+      and matching.similarity(joined.template.tokens.value, marked_words(message, old @settings))
+        >= @settings.threshold
+  }
+
+  // Unless the threshold is 0, joining never wipes out a template's wording.
+  claim if result.change is :widened and @settings.threshold > 0.0 {
+    any token in result.template.tokens.value { token is :word(_) }
+  }
+
   claim @messages_seen == old @messages_seen + 1
   claim @evicted_messages == old @evicted_messages + (result.evicted?.count else 0)
   claim @evicted_clusters == old @evicted_clusters + Int(result.evicted is not none)
@@ -147,11 +159,11 @@ pub fn Miner.clusters(self) -> List<Cluster> {
 // Returns the most similar cluster that meets the threshold. A tie goes to the one that needs the
 // least widening, and then to the oldest.
 fn Miner.closest(self, words: [Word]) -> Int? {
-  claim if result is some(id) { @has_cluster_of_length(id, words.size) }
+  claim if result is some(id) { @is_adequate(id, words) }
 
   var best: (F64, Int, Int)? = none
   for leaf in @tree.leaves_matching(words) {
-    invariant if best is some(rank) { @has_cluster_of_length(rank.2, words.size) }
+    invariant if best is some(rank) { @is_adequate(rank.2, words) }
 
     for id in @tree.cluster_ids(leaf) {
       tokens = @entry(id).cluster.template.tokens.value
@@ -171,8 +183,11 @@ fn Miner.closest(self, words: [Word]) -> Int? {
 type Placed { template: Template, change: Change, evicted: Cluster? = none }
 
 fn Miner.join(edit self, id: Int, words: [Word]) -> Placed {
-  proved require @has_cluster_of_length(id, words.size)
+  proved require @is_adequate(id, words)
   claim matching.accepts_all(result.template.tokens.value, words)
+  claim if result.change is :widened and @settings.threshold > 0.0 {
+    any token in result.template.tokens.value { token is :word(_) }
+  }
 
   edit entry = @live[id]
   @messages_seen += 1
@@ -236,6 +251,14 @@ fn Miner.entry(self, id: Int) -> read Entry {
   @live.get(id) else panic("the tree and the order have only live clusters")
 }
 
-spec fn Miner.has_cluster_of_length(self, id: Int, word_count: Int) -> Bool {
-  @live.get(id) is some(entry) and entry.cluster.template.tokens.size == word_count
+// Whether this cluster is live, has the message's length, and meets the threshold.
+spec fn Miner.is_adequate(self, id: Int, words: [Word]) -> Bool {
+  @live.get(id) is some(entry)
+    and entry.cluster.template.tokens.size == words.size
+    and matching.similarity(entry.cluster.template.tokens.value, words) >= @settings.threshold
+}
+
+// A message's words, as std splits them and the user's function marks them.
+spec fn marked_words(message: Str, settings: Settings) -> [Word] {
+  message.words().list().map(text => Word { text, is_marked: settings.is_variable(text) })
 }

@@ -22,9 +22,15 @@ pub fn first_tokens(words: [Word]) -> List<Token> {
 // mostly numbers wouldn't even match itself.
 pub fn fit(tokens: [Token], words: [Word]) -> Fit {
   require tokens.size == words.size
+  claim identical(result.similarity, similarity(tokens, words))
+  claim result.changes == change_count(tokens, words)
 
   var agreeing = 0, compared = 0, changes = 0
   for position, token in tokens {
+    invariant agreeing == range_list(0, position).count(i => agrees_at(tokens, words, i))
+    invariant compared == range_list(0, position).count(i => not is_left_out(tokens, words, i))
+    invariant changes == range_list(0, position).count(i => changes_at(tokens, words, i))
+
     if not accepts(token, words[position]) {
       changes += 1
     } else if token is :word(_) {
@@ -45,6 +51,17 @@ pub fn widened(tokens: [Token], words: [Word]) -> List<Token>? {
   require tokens.size == words.size
   claim (result is none) == accepts_all(tokens, words)
   claim if result is some(wider) { accepts_all(wider, words) }
+
+  // Just the tokens that have to change become learned slots.
+  claim if result is some(wider) {
+    every i in 0..tokens.size {
+      if changes_at(tokens, words, i) { wider[i] is :slot(:learned) } else { wider[i] == tokens[i] }
+    }
+  }
+
+  claim if result is some(wider) and similarity(tokens, words) > 0.0 {
+    any token in wider { token is :word(_) }
+  }
 
   if every position, token in tokens { accepts(token, words[position]) } { return none }
 
@@ -69,4 +86,33 @@ pub spec fn accepts_all(tokens: [Token], words: [Word]) -> Bool {
       :slot(origin) => origin is :learned or words[position].is_marked
     }
   }
+}
+
+// The similarity, as README.md defines it.
+pub spec fn similarity(tokens: [Token], words: [Word]) -> F64 {
+  agreeing = range_list(0, tokens.size).count(i => agrees_at(tokens, words, i))
+  compared = range_list(0, tokens.size).count(i => not is_left_out(tokens, words, i))
+  if compared == 0 { 1.0 } else { F64(agreeing) / F64(compared) }
+}
+
+// How many tokens would become learned slots.
+pub spec fn change_count(tokens: [Token], words: [Word]) -> Int {
+  range_list(0, tokens.size).count(i => changes_at(tokens, words, i))
+}
+
+spec fn agrees_at(tokens: [Token], words: [Word], i: Int) -> Bool {
+  tokens.get(i) is some(:word(fixed))
+    and words.get(i) is some(word)
+    and word.text == fixed
+    and not word.is_marked
+}
+
+spec fn is_left_out(tokens: [Token], words: [Word], i: Int) -> Bool {
+  tokens.get(i) is some(:slot(:marked)) and words.get(i) is some(word) and word.is_marked
+}
+
+spec fn changes_at(tokens: [Token], words: [Word], i: Int) -> Bool {
+  tokens.get(i) is not some(:slot(:learned))
+    and not agrees_at(tokens, words, i)
+    and not is_left_out(tokens, words, i)
 }
