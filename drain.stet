@@ -97,9 +97,11 @@ pub type Miner {
   claim @tree.max_branches == @settings.max_branches
   claim @tree.max_leaf_clusters == @settings.max_leaf_clusters
   claim every pub method { identical(@settings, old @settings) }
+  claim every pub method { @next_id >= old @next_id }
 
 pub fn Miner.new(take settings: Settings = Settings {}) -> Miner {
   claim identical(result.settings, old settings)
+  claim every id: Int { result.cluster(id) is none }
   claim result.messages_seen == 0 and result.evicted_messages == 0 and result.evicted_clusters == 0
 
   Miner {
@@ -130,6 +132,26 @@ pub fn Miner.add(edit self, message: Str) -> Mined {
   // Unless the threshold is 0, joining never wipes out a template's wording.
   claim if result.change is :widened and @settings.threshold > 0.0 {
     any token in result.template.tokens.value { token is :word(_) }
+  }
+
+  // The template is its cluster's current one, and `change` says how it came about.
+  spec id = result.template.cluster_id
+  claim @cluster(id) is some(now) and identical(now.template, result.template)
+  claim match result.change {
+    :created => not (old self).has_used(id) and result.template.version == 1
+    :widened => {
+      (old self).cluster(id) is some(was) and result.template.version == was.template.version + 1
+    }
+    :unchanged => (old self).cluster(id) is some(was) and identical(result.template, was.template)
+  }
+
+  // Every other cluster is left alone, unless it's reported as evicted.
+  claim every other: Int {
+    if other == result.evicted?.template.cluster_id {
+      identical(result.evicted, (old self).cluster(other)) and @cluster(other) is none
+    } else {
+      other == id or identical(@cluster(other), (old self).cluster(other))
+    }
   }
 
   claim @messages_seen == old @messages_seen + 1
@@ -262,3 +284,6 @@ spec fn Miner.is_adequate(self, id: Int, words: [Word]) -> Bool {
 spec fn marked_words(message: Str, settings: Settings) -> [Word] {
   message.words().list().map(text => Word { text, is_marked: settings.is_variable(text) })
 }
+
+// Whether this id is behind the miner, so that no new cluster will get it.
+internal spec fn Miner.has_used(self, id: Int) -> Bool { id < @next_id }

@@ -1,6 +1,6 @@
 // Laws about several calls. This file is only here for its proofs, and users can't import it.
 
-import ./drain { Mined, Miner }
+import ./drain { Mined, Miner, Settings, Template }
 
 // A message comes back exactly, whatever the miner had seen before and whatever it sees later.
 pub fn add_then_carry_on(edit miner: Miner, message: Str, later_messages: [Text]) -> Mined {
@@ -9,4 +9,80 @@ pub fn add_then_carry_on(edit miner: Miner, message: Str, later_messages: [Text]
   mined = miner.add(message)
   for later in later_messages { _ = miner.add(later) }
   mined
+}
+
+// An id and a version name one template, however many messages come between two of its uses.
+pub fn two_templates(
+  edit miner: Miner,
+  first: Str,
+  between: [Text],
+  second: Str,
+) -> (Template, Mined) {
+  claim if name_of(result.0) == name_of(result.1.template) {
+    identical(result.0, result.1.template) and result.1.change is :unchanged
+  }
+
+  earlier = miner.add(first).template
+  for message in between {
+    invariant is_settled(earlier, miner)
+
+    _ = miner.add(message)
+  }
+
+  (earlier, miner.add(second))
+}
+
+// A caller who stores a template only when `change` says that it's new, and keeps just its name and
+// the parameters for a message, gets that message back at the end of any stream.
+pub fn condense_and_restore(
+  settings: Settings,
+  earlier_messages: [Text],
+  message: Str,
+  later_messages: [Text],
+) -> Text? {
+  claim succeeds and result is some(restored) and restored == message
+
+  var miner = Miner.new(settings), store = Store()
+  for earlier in earlier_messages {
+    invariant has_live_templates(store, miner)
+
+    _ = add_and_store(edit miner, edit store, earlier)
+  }
+
+  mined = add_and_store(edit miner, edit store, message)
+  name = name_of(mined.template)
+  for later in later_messages {
+    invariant has_live_templates(store, miner) and is_settled(mined.template, miner)
+    invariant store.get(name) is some(stored) and identical(stored, mined.template)
+
+    _ = add_and_store(edit miner, edit store, later)
+  }
+
+  (try store.get(name)).fill(mined.parameters)
+}
+
+type Store = Map<(Int, Int), Template>
+
+fn name_of(template: Template) -> (Int, Int) { (template.cluster_id, template.version) }
+
+fn add_and_store(edit miner: Miner, edit store: Store, message: Str) -> Mined {
+  mined = miner.add(message)
+  if mined.change != :unchanged { store[name_of(mined.template)] = mined.template }
+  mined
+}
+
+spec fn has_live_templates(store: Store, miner: Miner) -> Bool {
+  every id: Int {
+    if miner.cluster(id) is some(cluster) {
+      store.get(name_of(cluster.template)) is some(stored) and identical(stored, cluster.template)
+    }
+  }
+}
+
+// Whether this is its cluster's current template, or the cluster has since widened or gone.
+spec fn is_settled(template: Template, miner: Miner) -> Bool {
+  miner.has_used(template.cluster_id)
+    and if miner.cluster(template.cluster_id) is some(cluster) {
+      identical(cluster.template, template) or cluster.template.version > template.version
+    }
 }
