@@ -5,9 +5,9 @@ pub module
 must only panic explicitly
 must terminate
 
-import lru { Lru }
 import ./layout
 import ./matching { Word }
+import ./recency { Recency }
 import ./template
 import ./tree { NodeId, Tree }
 
@@ -75,16 +75,15 @@ pub type Miner {
 
   live: Map<Int, Entry> = Map(),
   tree: Tree,
-
-  // The live clusters' ids, in the order of their latest messages. The miner makes room itself, so
-  // this never drops one.
-  recency: Lru<Int, ()>,
+  recency: Recency,
   next_id: Int = 1,
 }
   claim @live.values().sum(entry => entry.cluster.count) + @evicted_messages == @messages_seen
   claim every id, entry in @live { id < @next_id and entry.cluster.template.cluster_id == id }
   claim @evicted_messages >= 0 and every _, entry in @live { entry.cluster.count >= 1 }
   claim @live.size <= @settings.max_clusters
+  claim tree_agrees(@tree, @live)
+  claim order_agrees(@recency, @live) and @recency.capacity() == @settings.max_clusters
 
   // No live template has a marked word in its wording.
   claim every _, entry in @live {
@@ -106,7 +105,7 @@ pub fn Miner.new(take settings: Settings = Settings {}) -> Miner {
 
   Miner {
     tree: Tree.new(settings.leading_words, settings.max_branches, settings.max_leaf_clusters),
-    recency: Lru.new(max_entries: settings.max_clusters, max_weight: 0),
+    recency: Recency.new(settings.max_clusters),
     settings,
   }
 }
@@ -162,7 +161,6 @@ pub fn Miner.add(edit self, message: Str) -> Mined {
   words = parts.words.map(text => Word { text, is_marked: @settings.is_variable(text) })
   placed = if @closest(words) is some(id) { @join(id, words) } else { @create(words) }
   Placed { template: chosen, change, evicted } = take placed
-  _ = @recency.put(chosen.cluster_id, (), weight: 0)
   parameters = template.parameters_of(parts, chosen.tokens.value)
   Mined { template: chosen, parameters, change, evicted }
 }
@@ -188,9 +186,7 @@ fn Miner.closest(self, words: [Word]) -> Int? {
     invariant if best is some(rank) { @is_adequate(rank.2, words) }
 
     for id in @tree.cluster_ids(leaf) {
-      tokens = @entry(id).cluster.template.tokens.value
-      if tokens.size != words.size { panic("the tree keeps clusters of different lengths apart") }
-      fit = matching.fit(tokens, words)
+      fit = matching.fit(@live[id].cluster.template.tokens.value, words)
       if fit.similarity < @settings.threshold { continue }
       rank = (-fit.similarity, fit.changes, id)
       if best is some(best_rank) and best_rank < rank { continue }
@@ -211,6 +207,7 @@ fn Miner.join(edit self, id: Int, words: [Word]) -> Placed {
     any token in result.template.tokens.value { token is :word(_) }
   }
 
+  @recency.touch(id)
   edit entry = @live[id]
   @messages_seen += 1
   entry.latest_message = @messages_seen
@@ -229,7 +226,11 @@ fn Miner.create(edit self, words: [Word]) -> Placed {
   claim matching.accepts_all(result.template.tokens.value, words)
 
   leaf = @tree.grow_leaf(words)
-  evicted = @make_room(leaf)
+  evicted = make_room(edit @live, edit @tree, edit @recency, leaf)
+  if evicted is some(entry) {
+    @evicted_clusters += 1
+    @evicted_messages += entry.cluster.count
+  }
 
   tokens = Frozen.of(matching.first_tokens(words))
   first = Template { cluster_id: @next_id, version: 1, tokens }
@@ -237,6 +238,7 @@ fn Miner.create(edit self, words: [Word]) -> Placed {
   @messages_seen += 1
   @live[@next_id] = Entry { cluster, leaf, latest_message: @messages_seen }
   @tree.file(leaf, @next_id)
+  @recency.add(@next_id)
   @next_id += 1
 
   // This comes last, since the new cluster's leaf may be the one that was emptied.
@@ -246,31 +248,50 @@ fn Miner.create(edit self, words: [Word]) -> Placed {
 
 // Evicts a cluster if there's no room for another in this leaf, or in the miner. One is enough,
 // since room in the leaf is also room in the miner.
-fn Miner.make_room(edit self, leaf: NodeId) -> Entry? {
-  neighbors = @tree.cluster_ids(leaf)
-  if neighbors.size >= @settings.max_leaf_clusters {
-    id = neighbors.min_by(id => @entry(id).latest_message) else panic("a full leaf isn't empty")
-    @recency.remove(id)
-    @tree.unfile(leaf, id)
-    return @retire(id)
+//
+// It takes the miner's parts, because a whole miner has to keep all of its claims, and this is
+// called in the middle of a change.
+fn make_room(
+  edit live: Map<Int, Entry>,
+  edit tree: Tree,
+  edit recency: Recency,
+  leaf: NodeId,
+) -> Entry? {
+  proved require tree.has_node(leaf) and tree_agrees(tree, live) and order_agrees(recency, live)
+  claim tree_agrees(tree, live) and order_agrees(recency, live)
+  claim tree.has_room(leaf) and live.size < recency.capacity()
+
+  neighbors = tree.cluster_ids(leaf)
+  id = if neighbors.size >= tree.max_leaf_clusters {
+    stalest = neighbors.min_by(id => live[id].latest_message) else never
+    recency.remove(stalest)
+    stalest
+  } else if recency.is_full() {
+    recency.pop_stalest()
+  } else {
+    return none
   }
 
-  if @live.size < @settings.max_clusters { return none }
-  (id, _) = @recency.pop_oldest() else panic("every live cluster has a place in the order")
-  @tree.unfile(@entry(id).leaf, id)
-  @retire(id)
-}
-
-// Moves a cluster's count from the live clusters to the evicted ones.
-fn Miner.retire(edit self, id: Int) -> Entry {
-  entry = @live.swap_remove(id) else panic("only a live cluster is chosen for eviction")
-  @evicted_clusters += 1
-  @evicted_messages += entry.cluster.count
+  entry = live.swap_remove(id) else never
+  tree.unfile(entry.leaf, id)
   entry
 }
 
-fn Miner.entry(self, id: Int) -> read Entry {
-  @live.get(id) else panic("the tree and the order have only live clusters")
+// Each live cluster is listed in its leaf, which is one for its length, and nothing else is listed.
+spec fn tree_agrees(tree: Tree, live: Map<Int, Entry>) -> Bool {
+  (every id, entry in live {
+    tree.ids_in(entry.leaf).has(id)
+      and tree.path_of(entry.leaf) is some(path)
+      and path.word_count == entry.cluster.template.tokens.size
+  })
+    and every leaf: NodeId {
+      every id in tree.ids_in(leaf) { live.get(id) is some(entry) and entry.leaf == leaf }
+    }
+}
+
+// The eviction order has each live cluster, and nothing else.
+spec fn order_agrees(recency: Recency, live: Map<Int, Entry>) -> Bool {
+  recency.size() == live.size and every id: Int { recency.has(id) == live.has(id) }
 }
 
 // Whether this cluster is live, has the message's length, and meets the threshold.

@@ -16,7 +16,11 @@ type Node {
   branches: Map<Text, NodeId> = Map(),
   wildcard: NodeId? = none,
   cluster_ids: List<Int> = [],
+  path: ProofOnly<NodePath>,
 }
+
+// The way from the top of the tree to a node. A key is a branch's word, or none for a wildcard.
+pub spec data NodePath { word_count: Int, keys: List<Text?> }
 
 pub type Tree {
   pub readonly leading_words: Size,
@@ -30,6 +34,15 @@ pub type Tree {
 }
   claim every _, node in @nodes { node.branches.size <= @max_branches }
   claim every _, node in @nodes { node.cluster_ids.size <= @max_leaf_clusters }
+  claim every id, _ in @nodes { id.number < @nodes_added }
+
+  // Each node hangs where its link says, and nothing else hangs anywhere.
+  claim every id, node in @nodes { @child_at(node.link) == id }
+  claim every link: Link {
+    if @child_at(link) is some(id) { @nodes.get(id) is some(node) and node.link == link }
+  }
+
+  claim every _, node in @nodes { @path_through(node.link) == node.path }
 
 pub fn Tree.new(leading_words: Size, max_branches: Limit, max_leaf_clusters: Limit) -> Tree {
   Tree { leading_words, max_branches, max_leaf_clusters }
@@ -40,12 +53,25 @@ pub fn has_digit(word: Str) -> Bool { word.bytes.any(byte => byte.is_digit()) }
 // Returns every leaf whose path fits the message. It follows a wildcard branch even where the word
 // has its own, since that one may have been added after the word's cluster was filed.
 pub fn Tree.leaves_matching(self, words: [Word]) -> List<NodeId> {
+  claim every leaf in result {
+    @path_of(leaf) is some(path) and path.word_count == words.size
+  }
+
   root = @roots.get(words.size) else return []
+  prove @child_at(:root(words.size)) == root
   var level: List<NodeId> = [root]
   for word in words.first_items(@leading_words) {
+    invariant every id in level { @path_of(id) is some(path) and path.word_count == words.size }
+
     var below = List<NodeId>()
     for id in level {
-      node = @node(id)
+      invariant every child in below {
+        @path_of(child) is some(path) and path.word_count == words.size
+      }
+
+      node = @nodes[id]
+      prove @child_at(:branch(id, word.text)) == node.branches.get(word.text)
+      prove @child_at(:wildcard(id)) == node.wildcard
       if node.branches.get(word.text) is some(child) { below.push(child) }
       if node.wildcard is some(child) { below.push(child) }
     }
@@ -58,54 +84,57 @@ pub fn Tree.leaves_matching(self, words: [Word]) -> List<NodeId> {
 
 // Returns the leaf for a new cluster, and adds any nodes that are missing on the way to it.
 pub fn Tree.grow_leaf(edit self, words: [Word]) -> NodeId {
+  claim @path_of(result) is some(path) and path.word_count == words.size
+  claim @has_grown_from(old self)
+
   var id = @grow_root(words.size)
-  for word in words.first_items(@leading_words) { id = @grow_child(id, word) }
+  for word in words.first_items(@leading_words) {
+    invariant @path_of(id) is some(path) and path.word_count == words.size
+    invariant @has_grown_from(old self)
+
+    id = @grow_child(id, word)
+  }
+
   id
 }
 
-pub fn Tree.cluster_ids(self, leaf: NodeId) -> [Int] { @node(leaf).cluster_ids }
+pub fn Tree.cluster_ids(self, leaf: NodeId) -> [Int] {
+  proved require @has_node(leaf)
+  claim result == @ids_in(leaf)
+
+  @nodes[leaf].cluster_ids
+}
 
 pub fn Tree.file(edit self, leaf: NodeId, cluster_id: Int) {
-  proved require @has_room(leaf)
+  proved require @has_node(leaf) and @has_room(leaf)
+  claim @ids_in(leaf) == (old self).ids_in(leaf) + [cluster_id]
+  claim @differs_only_in_ids(old self, leaf)
 
-  @node(leaf).cluster_ids.push(cluster_id)
+  @nodes[leaf].cluster_ids.push(cluster_id)
 }
 
 // Takes a cluster out of its leaf. The leaf stays until it's pruned.
 pub fn Tree.unfile(edit self, leaf: NodeId, cluster_id: Int) {
-  claim every other: NodeId {
-    if (old self).has_room(other) { @has_room(other) }
-  }
+  proved require @ids_in(leaf).has(cluster_id)
+  claim @ids_in(leaf) == (old self).ids_in(leaf).filter(id => id != cluster_id)
+  claim @ids_in(leaf).size < (old self).ids_in(leaf).size
+  claim @differs_only_in_ids(old self, leaf)
 
-  claim if (old @nodes).get(leaf) is some(node) and node.cluster_ids.has(cluster_id) {
-    @has_room(leaf)
-  }
-
-  @node(leaf).cluster_ids.retain(id => id != cluster_id)
+  @nodes[leaf].cluster_ids.retain(id => id != cluster_id)
 }
 
 // Removes a leaf if it's empty, and then each node above it that leads to nothing else. Without
 // this, the tree would keep growing while the clusters stayed within their limit.
 pub fn Tree.prune(edit self, leaf: NodeId) {
+  proved require @has_node(leaf)
+  claim (old self).has_grown_from(self)
+
   var id = leaf
-  while @node(id).is_empty() {
+  while @nodes[id].is_empty() {
+    invariant @has_node(id) and (old self).has_grown_from(self)
     decreases @nodes.size
 
-    removed = @nodes.swap_remove(id) else panic("the node was just looked at")
-    match removed.link {
-      :root(word_count) => {
-        @roots.swap_remove(word_count)
-        return
-      }
-      :branch(parent, word) => {
-        @node(parent).branches.swap_remove(word)
-        id = parent
-      }
-      :wildcard(parent) => {
-        @node(parent).wildcard = none
-        id = parent
-      }
-    }
+    id = @remove_node(id) else return
   }
 }
 
@@ -114,40 +143,117 @@ fn Node.is_empty(self) -> Bool {
 }
 
 fn Tree.grow_root(edit self, word_count: Int) -> NodeId {
-  if @roots.get(word_count) is some(root) { return root }
-  root = @add_node(:root(word_count))
-  @roots[word_count] = root
-  root
+  claim @path_of(result) is some(path) and path.word_count == word_count
+  claim @has_grown_from(old self)
+
+  prove @child_at(:root(word_count)) == @roots.get(word_count)
+  @roots.get(word_count) else @add_node(:root(word_count))
 }
 
 fn Tree.grow_child(edit self, parent: NodeId, word: Word) -> NodeId {
-  if @node(parent).branches.get(word.text) is some(child) { return child }
+  proved require @has_node(parent)
+  claim @path_of(result) is some(path) and path.word_count == (old self).path_of(parent)?.word_count
+  claim @has_grown_from(old self)
+
+  prove @child_at(:branch(parent, word.text)) == @nodes[parent].branches.get(word.text)
+  prove @child_at(:wildcard(parent)) == @nodes[parent].wildcard
+  if @nodes[parent].branches.get(word.text) is some(child) { return child }
 
   // A word with a digit is likely to vary, and as a key it would keep its cluster from widening.
   may_vary = word.is_marked or has_digit(word.text)
-  if not may_vary and @node(parent).branches.size < @max_branches {
-    child = @add_node(:branch(parent, word.text))
-    @node(parent).branches[word.text] = child
-    return child
+  if not may_vary and @nodes[parent].branches.size < @max_branches {
+    return @add_node(:branch(parent, word.text))
   }
 
-  if @node(parent).wildcard is some(child) { return child }
-  child = @add_node(:wildcard(parent))
-  @node(parent).wildcard = child
-  child
+  @nodes[parent].wildcard else @add_node(:wildcard(parent))
 }
 
+// Hangs a new node in a place that's free.
 fn Tree.add_node(edit self, take link: Link) -> NodeId {
+  proved require @child_at(link) is none and @path_through(link) is not none
+  proved require if link is :branch(parent, _) { @nodes[parent].branches.size < @max_branches }
+  claim @path_of(result) == (old self).path_through(link)
+  claim @has_grown_from(old self)
+
   id = NodeId { number: @nodes_added }
+  spec path = @path_through(link) else never
   @nodes_added += 1
-  @nodes[id] = Node { link }
+  match link {
+    :root(word_count) => @roots[word_count] = id
+    :branch(parent, word) => @nodes[parent].branches[word] = id
+    :wildcard(parent) => @nodes[parent].wildcard = id
+  }
+
+  @nodes[id] = Node { link, path: proof_only(path) }
   id
 }
 
-fn Tree.node(self, id: NodeId) -> edit Node {
-  @nodes.get(id) else panic("a node's id is only kept while the node is in the tree")
+// Takes an empty node off the tree, and returns its parent.
+fn Tree.remove_node(edit self, id: NodeId) -> NodeId? {
+  proved require @nodes.get(id) is some(node) and node.is_empty()
+  claim @nodes.size == old @nodes.size - 1
+  claim if result is some(parent) { @has_node(parent) }
+  claim (old self).has_grown_from(self)
+
+  removed = @nodes.swap_remove(id) else never
+  match removed.link {
+    :root(word_count) => {
+      @roots.swap_remove(word_count)
+      none
+    }
+    :branch(parent, word) => {
+      @nodes[parent].branches.swap_remove(word)
+      parent
+    }
+    :wildcard(parent) => {
+      @nodes[parent].wildcard = none
+      parent
+    }
+  }
 }
 
-pub spec fn Tree.has_room(self, leaf: NodeId) -> Bool {
-  if @nodes.get(leaf) is some(node) { node.cluster_ids.size < @max_leaf_clusters } else { true }
+pub spec fn Tree.has_node(self, id: NodeId) -> Bool { @nodes.has(id) }
+
+pub spec fn Tree.path_of(self, id: NodeId) -> NodePath? { (try @nodes.get(id)).path }
+
+pub spec fn Tree.ids_in(self, id: NodeId) -> [Int] {
+  if @nodes.get(id) is some(node) { node.cluster_ids } else { [] }
+}
+
+pub spec fn Tree.has_room(self, leaf: NodeId) -> Bool { @ids_in(leaf).size < @max_leaf_clusters }
+
+// Whether the tree has all the nodes that it had, and lists the same clusters in them.
+pub spec fn Tree.has_grown_from(self, before: Tree) -> Bool {
+  every id: NodeId {
+    @ids_in(id) == before.ids_in(id)
+      and if before.has_node(id) { @path_of(id) == before.path_of(id) }
+  }
+}
+
+pub spec fn Tree.differs_only_in_ids(self, before: Tree, leaf: NodeId) -> Bool {
+  every id: NodeId {
+    @path_of(id) == before.path_of(id) and (id == leaf or @ids_in(id) == before.ids_in(id))
+  }
+}
+
+// The node that hangs in this place.
+spec fn Tree.child_at(self, link: Link) -> NodeId? {
+  match link {
+    :root(word_count) => @roots.get(word_count)
+    :branch(parent, word) => (try @nodes.get(parent)).branches.get(word)
+    :wildcard(parent) => (try @nodes.get(parent)).wildcard
+  }
+}
+
+// The path of a node that hangs in this place, or none if its parent isn't in the tree.
+spec fn Tree.path_through(self, link: Link) -> NodePath? {
+  match link {
+    :root(word_count) => NodePath { word_count, keys: [] }
+    :branch(parent, word) => (try @path_of(parent)).then(word)
+    :wildcard(parent) => (try @path_of(parent)).then(none)
+  }
+}
+
+spec fn NodePath.then(self, key: Text?) -> NodePath {
+  NodePath { word_count: @word_count, keys: @keys + [key] }
 }
