@@ -5,6 +5,7 @@ pub module
 must only panic explicitly
 must terminate
 
+import ./counter { increment }
 import ./layout
 import ./matching { Word }
 import ./recency { Recency }
@@ -99,6 +100,7 @@ pub type Miner {
   claim every pub method { @next_id >= old @next_id }
 
 pub fn Miner.new(take settings: Settings = Settings {}) -> Miner {
+  claim never panics
   claim identical(result.settings, old settings)
   claim every id: Int { result.cluster(id) is none }
   claim result.messages_seen == 0 and result.evicted_messages == 0 and result.evicted_clusters == 0
@@ -112,6 +114,7 @@ pub fn Miner.new(take settings: Settings = Settings {}) -> Miner {
 
 // Learns from one message, and returns it as a template and its parameters.
 pub fn Miner.add(edit self, message: Str) -> Mined {
+  claim never panics except [increment]
   claim template.belong_together(result.template.tokens.value, result.parameters)
   claim template.filled(result.template.tokens.value, result.parameters) == message.bytes
 
@@ -170,6 +173,7 @@ pub fn Miner.cluster(self, id: Int) -> Cluster? { (try @live.get(id)).cluster }
 
 // Returns the live clusters, oldest first.
 pub fn Miner.clusters(self) -> List<Cluster> {
+  claim never panics
   claim result.size <= @settings.max_clusters
   claim result.sum(cluster => cluster.count) + @evicted_messages == @messages_seen
 
@@ -209,15 +213,15 @@ fn Miner.join(edit self, id: Int, words: [Word]) -> Placed {
 
   @recency.touch(id)
   edit entry = @live[id]
-  @messages_seen += 1
+  increment(edit @messages_seen)
   entry.latest_message = @messages_seen
   edit cluster = entry.cluster
-  cluster.count += 1
+  increment(edit cluster.count)
   tokens = matching.widened(cluster.template.tokens.value, words)
     else return Placed { template: cluster.template, change: :unchanged }
 
   cluster.template.tokens = Frozen.of(tokens)
-  cluster.template.version += 1
+  increment(edit cluster.template.version)
   Placed { template: cluster.template, change: :widened }
 }
 
@@ -228,18 +232,18 @@ fn Miner.create(edit self, words: [Word]) -> Placed {
   leaf = @tree.grow_leaf(words)
   evicted = make_room(edit @live, edit @tree, edit @recency, leaf)
   if evicted is some(entry) {
-    @evicted_clusters += 1
+    increment(edit @evicted_clusters)
     @evicted_messages += entry.cluster.count
   }
 
   tokens = Frozen.of(matching.first_tokens(words))
   first = Template { cluster_id: @next_id, version: 1, tokens }
   cluster = Cluster { template: first, count: 1 }
-  @messages_seen += 1
+  increment(edit @messages_seen)
   @live[@next_id] = Entry { cluster, leaf, latest_message: @messages_seen }
   @tree.file(leaf, @next_id)
   @recency.add(@next_id)
-  @next_id += 1
+  increment(edit @next_id)
 
   // This comes last, since the new cluster's leaf may be the one that was emptied.
   if evicted is some(entry) { @tree.prune(entry.leaf) }

@@ -48,6 +48,7 @@ pub fn Template.slot_count(self) -> Int { @tokens.count(token => token is :slot(
 
 // Returns the message that these parameters were taken from.
 pub fn Template.fill(self, parameters: Parameters) -> Text fails FillError {
+  claim never panics
   claim succeeds == belong_together(@tokens.value, parameters)
   claim if succeeds { result.bytes == filled(@tokens.value, parameters) }
 

@@ -1,6 +1,7 @@
 // Drain's tree, which finds the clusters that a message might belong to. The first level is keyed
 // on the number of words, and each further level on one leading word. The leaves hold cluster ids.
 
+import ./counter { increment }
 import ./matching { Word }
 
 pub type Limit = Int where it >= 1
@@ -177,7 +178,7 @@ fn Tree.add_node(edit self, take link: Link) -> NodeId {
 
   id = NodeId { number: @nodes_added }
   spec path = @path_through(link) else never
-  @nodes_added += 1
+  increment(edit @nodes_added)
   match link {
     :root(word_count) => @roots[word_count] = id
     :branch(parent, word) => @nodes[parent].branches[word] = id
