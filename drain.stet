@@ -79,21 +79,21 @@ pub type Miner {
   recency: Recency,
   next_id: Int = 1,
 }
-  claim @live.values().sum(entry => entry.cluster.count) + @evicted_messages == @messages_seen
+  claim total_count(@live) + @evicted_messages == @messages_seen
   claim every id, entry in @live { id < @next_id and entry.cluster.template.cluster_id == id }
   claim @evicted_messages >= 0 and every _, entry in @live { entry.cluster.count >= 1 }
   claim @live.size <= @settings.max_clusters
   claim tree_agrees(@tree, @live)
+  claim every id: NodeId { not @tree.is_dead_end(id) }
   claim order_agrees(@recency, @live) and @recency.capacity() == @settings.max_clusters
 
   // No live template has a marked word in its wording.
   claim every _, entry in @live {
-    every token in entry.cluster.template.tokens.value {
-      if token is :word(word) { not @settings.is_variable(word) }
-    }
+    has_no_marked_word(entry.cluster.template.tokens.value, @settings)
   }
 
-  // The tree has claims of its own, that it keeps to these two limits.
+  // The tree has claims of its own, that it keeps to these limits.
+  claim @tree.leading_words == @settings.leading_words
   claim @tree.max_branches == @settings.max_branches
   claim @tree.max_leaf_clusters == @settings.max_leaf_clusters
   claim every pub method { identical(@settings, old @settings) }
@@ -110,6 +110,24 @@ pub fn Miner.new(take settings: Settings = Settings {}) -> Miner {
     recency: Recency.new(settings.max_clusters),
     settings,
   }
+}
+
+// The tree has at most one path's worth of nodes for each cluster that the miner may hold.
+internal proof fn tree_is_bounded(miner: Miner) {
+  claim miner.tree.node_count() <= miner.settings.max_clusters * (miner.settings.leading_words + 1)
+
+  tree.size_is_bounded(miner.tree)
+}
+
+// The limit on a leaf holds of the live clusters that belong there, and not just of its list.
+internal proof fn leaves_are_bounded(miner: Miner, leaf: NodeId) {
+  claim miner.live.values().count(entry => entry.leaf == leaf) <= miner.settings.max_leaf_clusters
+
+  pigeonhole(
+    miner.live.entry_list().filter(entry => entry.value.leaf == leaf),
+    entry => entry.key,
+    miner.tree.ids_in(leaf),
+  )
 }
 
 // Learns from one message, and returns it as a template and its parameters.
@@ -233,10 +251,12 @@ fn Miner.create(edit self, words: [Word]) -> Placed {
   evicted = make_room(edit @live, edit @tree, edit @recency, leaf)
   if evicted is some(entry) {
     increment(edit @evicted_clusters)
+    prove total_count(@live) >= 0 and entry.cluster.count >= 1
     @evicted_messages += entry.cluster.count
   }
 
   tokens = Frozen.of(matching.first_tokens(words))
+  prove has_no_marked_word(tokens.value, @settings)
   first = Template { cluster_id: @next_id, version: 1, tokens }
   cluster = Cluster { template: first, count: 1 }
   increment(edit @messages_seen)
@@ -263,6 +283,11 @@ fn make_room(
 ) -> Entry? {
   proved require tree.has_node(leaf) and tree_agrees(tree, live) and order_agrees(recency, live)
   claim tree_agrees(tree, live) and order_agrees(recency, live)
+  claim tree.has_no_new_dead_end_but(result?.leaf, old tree)
+  claim every id: NodeId { tree.path_of(id) == (old tree).path_of(id) }
+  claim total_count(live) + (result?.cluster.count else 0) == total_count(old live)
+  claim every id, entry in live { identical((old live).get(id), entry) }
+  claim if result is some(entry) { tree.has_node(entry.leaf) and (old live).values().has(entry) }
   claim tree.has_room(leaf) and live.size < recency.capacity()
 
   neighbors = tree.cluster_ids(leaf)
@@ -281,13 +306,24 @@ fn make_room(
   entry
 }
 
+spec fn has_no_marked_word(tokens: [Token], settings: Settings) -> Bool {
+  every token in tokens {
+    if token is :word(word) { not settings.is_variable(word) }
+  }
+}
+
+spec fn total_count(live: Map<Int, Entry>) -> Int {
+  live.values().sum(entry => entry.cluster.count)
+}
+
 // Each live cluster is listed in its leaf, which is one for its length, and nothing else is listed.
 spec fn tree_agrees(tree: Tree, live: Map<Int, Entry>) -> Bool {
-  (every id, entry in live {
-    tree.ids_in(entry.leaf).has(id)
-      and tree.path_of(entry.leaf) is some(path)
-      and path.word_count == entry.cluster.template.tokens.size
-  })
+  tree.listed_count() <= live.size
+    and (every id, entry in live {
+      tree.ids_in(entry.leaf).has(id)
+        and tree.path_of(entry.leaf) is some(path)
+        and path.word_count == entry.cluster.template.tokens.size
+    })
     and every leaf: NodeId {
       every id in tree.ids_in(leaf) { live.get(id) is some(entry) and entry.leaf == leaf }
     }

@@ -44,6 +44,11 @@ pub type Tree {
   }
 
   claim every _, node in @nodes { @path_through(node.link) == node.path }
+  claim every _, node in @nodes { node.path.keys.size <= @leading_words }
+
+  // A node is one level below its parent, so the levels can be added up from either end of a link.
+  claim @nodes.values().sum(node => node.path.keys.size)
+    == @nodes.values().sum(node => node.child_count() * (node.path.keys.size + 1))
 
 pub fn Tree.new(leading_words: Size, max_branches: Limit, max_leaf_clusters: Limit) -> Tree {
   Tree { leading_words, max_branches, max_leaf_clusters }
@@ -86,12 +91,14 @@ pub fn Tree.leaves_matching(self, words: [Word]) -> List<NodeId> {
 // Returns the leaf for a new cluster, and adds any nodes that are missing on the way to it.
 pub fn Tree.grow_leaf(edit self, words: [Word]) -> NodeId {
   claim @path_of(result) is some(path) and path.word_count == words.size
-  claim @has_grown_from(old self)
+  claim @has_grown_from(old self) and @has_no_new_dead_end_but(result, old self)
 
   var id = @grow_root(words.size)
-  for word in words.first_items(@leading_words) {
-    invariant @path_of(id) is some(path) and path.word_count == words.size
-    invariant @has_grown_from(old self)
+  for depth, word in words.first_items(@leading_words) {
+    invariant @path_of(id) is some(path)
+      and path.word_count == words.size
+      and path.keys.size == depth
+    invariant @has_grown_from(old self) and @has_no_new_dead_end_but(id, old self)
 
     id = @grow_child(id, word)
   }
@@ -109,6 +116,7 @@ pub fn Tree.cluster_ids(self, leaf: NodeId) -> [Int] {
 pub fn Tree.file(edit self, leaf: NodeId, cluster_id: Int) {
   proved require @has_node(leaf) and @has_room(leaf)
   claim @ids_in(leaf) == (old self).ids_in(leaf) + [cluster_id]
+  claim @listed_count() == (old self).listed_count() + 1
   claim @differs_only_in_ids(old self, leaf)
 
   @nodes[leaf].cluster_ids.push(cluster_id)
@@ -119,6 +127,7 @@ pub fn Tree.unfile(edit self, leaf: NodeId, cluster_id: Int) {
   proved require @ids_in(leaf).has(cluster_id)
   claim @ids_in(leaf) == (old self).ids_in(leaf).filter(id => id != cluster_id)
   claim @ids_in(leaf).size < (old self).ids_in(leaf).size
+  claim @listed_count() < (old self).listed_count()
   claim @differs_only_in_ids(old self, leaf)
 
   @nodes[leaf].cluster_ids.retain(id => id != cluster_id)
@@ -129,10 +138,14 @@ pub fn Tree.unfile(edit self, leaf: NodeId, cluster_id: Int) {
 pub fn Tree.prune(edit self, leaf: NodeId) {
   proved require @has_node(leaf)
   claim (old self).has_grown_from(self)
+  claim every other: NodeId {
+    if @is_dead_end(other) { other != leaf and (old self).is_dead_end(other) }
+  }
 
   var id = leaf
   while @nodes[id].is_empty() {
     invariant @has_node(id) and (old self).has_grown_from(self)
+    invariant @has_no_new_dead_end_but(id, old self) and (id == leaf or not @has_node(leaf))
     decreases @nodes.size
 
     id = @remove_node(id) else return
@@ -144,17 +157,19 @@ fn Node.is_empty(self) -> Bool {
 }
 
 fn Tree.grow_root(edit self, word_count: Int) -> NodeId {
-  claim @path_of(result) is some(path) and path.word_count == word_count
-  claim @has_grown_from(old self)
+  claim @path_of(result) == NodePath { word_count, keys: [] }
+  claim @has_grown_from(old self) and @has_no_new_dead_end_but(result, old self)
 
   prove @child_at(:root(word_count)) == @roots.get(word_count)
   @roots.get(word_count) else @add_node(:root(word_count))
 }
 
 fn Tree.grow_child(edit self, parent: NodeId, word: Word) -> NodeId {
-  proved require @has_node(parent)
-  claim @path_of(result) is some(path) and path.word_count == (old self).path_of(parent)?.word_count
-  claim @has_grown_from(old self)
+  proved require @path_of(parent) is some(path) and path.keys.size < @leading_words
+  claim @path_of(result) == (old self).path_through(:branch(parent, word.text))
+    or @path_of(result) == (old self).path_through(:wildcard(parent))
+  claim @has_grown_from(old self) and @has_no_new_dead_end_but(result, old self)
+  claim not @is_dead_end(parent)
 
   prove @child_at(:branch(parent, word.text)) == @nodes[parent].branches.get(word.text)
   prove @child_at(:wildcard(parent)) == @nodes[parent].wildcard
@@ -171,10 +186,11 @@ fn Tree.grow_child(edit self, parent: NodeId, word: Word) -> NodeId {
 
 // Hangs a new node in a place that's free.
 fn Tree.add_node(edit self, take link: Link) -> NodeId {
-  proved require @child_at(link) is none and @path_through(link) is not none
+  proved require @child_at(link) is none
+  proved require @path_through(link) is some(path) and path.keys.size <= @leading_words
   proved require if link is :branch(parent, _) { @nodes[parent].branches.size < @max_branches }
-  claim @path_of(result) == (old self).path_through(link)
-  claim @has_grown_from(old self)
+  claim @path_of(result) == (old self).path_through(link) and @child_at(link) == result
+  claim @has_grown_from(old self) and @has_no_new_dead_end_but(result, old self)
 
   id = NodeId { number: @nodes_added }
   spec path = @path_through(link) else never
@@ -192,7 +208,8 @@ fn Tree.add_node(edit self, take link: Link) -> NodeId {
 // Takes an empty node off the tree, and returns its parent.
 fn Tree.remove_node(edit self, id: NodeId) -> NodeId? {
   proved require @nodes.get(id) is some(node) and node.is_empty()
-  claim @nodes.size == old @nodes.size - 1
+  claim @nodes.size == old @nodes.size - 1 and not @has_node(id)
+  claim @has_no_new_dead_end_but(result, old self)
   claim if result is some(parent) { @has_node(parent) }
   claim (old self).has_grown_from(self)
 
@@ -225,17 +242,62 @@ pub spec fn Tree.has_room(self, leaf: NodeId) -> Bool { @ids_in(leaf).size < @ma
 
 // Whether the tree has all the nodes that it had, and lists the same clusters in them.
 pub spec fn Tree.has_grown_from(self, before: Tree) -> Bool {
-  every id: NodeId {
+  @listed_count() == before.listed_count() and every id: NodeId {
     @ids_in(id) == before.ids_in(id)
       and if before.has_node(id) { @path_of(id) == before.path_of(id) }
   }
 }
 
 pub spec fn Tree.differs_only_in_ids(self, before: Tree, leaf: NodeId) -> Bool {
-  every id: NodeId {
+  @has_no_new_dead_end_but(leaf, before) and every id: NodeId {
     @path_of(id) == before.path_of(id) and (id == leaf or @ids_in(id) == before.ids_in(id))
   }
 }
+
+pub spec fn Tree.node_count(self) -> Int { @nodes.size }
+
+// How many cluster ids the leaves list in all.
+pub spec fn Tree.listed_count(self) -> Int { @nodes.values().sum(node => node.cluster_ids.size) }
+
+// Whether this is a node that has no clusters and no children.
+pub spec fn Tree.is_dead_end(self, id: NodeId) -> Bool {
+  @nodes.get(id) is some(node) and node.cluster_ids.size == 0 and node.child_count() == 0
+}
+
+pub spec fn Tree.has_no_new_dead_end_but(self, exception: NodeId?, before: Tree) -> Bool {
+  every id: NodeId {
+    if @is_dead_end(id) { id == exception or before.is_dead_end(id) }
+  }
+}
+
+// A tree with no dead ends has at most one path's worth of nodes for each cluster.
+pub proof fn size_is_bounded(tree: Tree) {
+  require every id: NodeId { not tree.is_dead_end(id) }
+  claim tree.node_count() <= tree.listed_count() * (tree.leading_words + 1)
+
+  prove every id, _ in tree.nodes { not tree.is_dead_end(id) }
+
+  each_node_is_paid_for(tree.nodes.values(), tree.leading_words)
+}
+
+// A node costs one more than its level, and a child or a cluster of its own pays at least that.
+proof fn each_node_is_paid_for(nodes: [Node], last_level: Int) {
+  require every node in nodes {
+    node.path.keys.size <= last_level and node.child_count() + node.cluster_ids.size > 0
+  }
+
+  claim nodes.size + nodes.sum(node => node.path.keys.size)
+    <= nodes.sum(node => node.child_count() * (node.path.keys.size + 1))
+      + nodes.sum(node => node.cluster_ids.size) * (last_level + 1)
+
+  if nodes.last() is some(node) {
+    each_node_is_paid_for(nodes[..nodes.size - 1], last_level)
+    prove 1 + node.path.keys.size
+      <= node.child_count() * (node.path.keys.size + 1) + node.cluster_ids.size * (last_level + 1)
+  }
+}
+
+spec fn Node.child_count(self) -> Int { @branches.size + Int(@wildcard is not none) }
 
 // The node that hangs in this place.
 spec fn Tree.child_at(self, link: Link) -> NodeId? {
