@@ -119,15 +119,17 @@ internal proof fn tree_is_bounded(miner: Miner) {
   tree.size_is_bounded(miner.tree)
 }
 
-// The limit on a leaf holds of the live clusters that belong there, and not just of its list.
+// The limit on a leaf holds of the live clusters that have its path, and not just of its list.
 internal proof fn leaves_are_bounded(miner: Miner, leaf: NodeId) {
-  claim miner.live.values().count(entry => entry.leaf == leaf) <= miner.settings.max_leaf_clusters
+  spec neighbors = miner.live.entry_list()
+    .filter(pair => miner.tree.path_of(pair.value.leaf) == miner.tree.path_of(leaf))
+  claim neighbors.size <= miner.settings.max_leaf_clusters
 
-  pigeonhole(
-    miner.live.entry_list().filter(entry => entry.value.leaf == leaf),
-    entry => entry.key,
-    miner.tree.ids_in(leaf),
-  )
+  prove every pair in neighbors { pair.value.leaf == leaf } by {
+    tree.paths_are_unique(miner.tree, pair.value.leaf, leaf)
+  }
+
+  pigeonhole(neighbors, pair => pair.key, miner.tree.ids_in(leaf))
 }
 
 // Learns from one message, and returns it as a template and its parameters.

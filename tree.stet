@@ -59,45 +59,58 @@ pub fn has_digit(word: Str) -> Bool { word.bytes.any(byte => byte.is_digit()) }
 // Returns every leaf whose path fits the message. It follows a wildcard branch even where the word
 // has its own, since that one may have been added after the word's cluster was filed.
 pub fn Tree.leaves_matching(self, words: [Word]) -> List<NodeId> {
-  claim every leaf in result {
-    @path_of(leaf) is some(path) and path.word_count == words.size
+  claim every id: NodeId { result.has(id) == @is_leaf_for(id, words) }
+
+  root = @roots.get(words.size) else {
+    prove every id: NodeId { not @is_leaf_for(id, words) } by { has_root(self, id) }
+    return []
   }
 
-  root = @roots.get(words.size) else return []
   prove @child_at(:root(words.size)) == root
   var level: List<NodeId> = [root]
-  for word in words.first_items(@leading_words) {
-    invariant every id in level { @path_of(id) is some(path) and path.word_count == words.size }
+  for depth, word in words.first_items(@leading_words) {
+    invariant every id: NodeId { level.has(id) == @leads_to(id, words, depth) }
 
-    var below = List<NodeId>()
-    for id in level {
-      invariant every child in below {
-        @path_of(child) is some(path) and path.word_count == words.size
-      }
-
-      node = @nodes[id]
-      prove @child_at(:branch(id, word.text)) == node.branches.get(word.text)
-      prove @child_at(:wildcard(id)) == node.wildcard
-      if node.branches.get(word.text) is some(child) { below.push(child) }
-      if node.wildcard is some(child) { below.push(child) }
+    level = @children_matching(level, word)
+    prove every id: NodeId { level.has(id) == @leads_to(id, words, depth + 1) } by {
+      one_level_down(self, id, words, depth)
     }
-
-    level = below
   }
 
   level
 }
 
+fn Tree.children_matching(self, parents: [NodeId], word: Word) -> List<NodeId> {
+  proved require every id in parents { @has_node(id) }
+  claim every id: NodeId {
+    result.has(id) == (@parent_by(id, word) is some(parent) and parents.has(parent))
+  }
+
+  var children = List<NodeId>()
+  for done, id in parents {
+    invariant every child: NodeId {
+      children.has(child)
+        == (@parent_by(child, word) is some(parent) and parents[..done].has(parent))
+    }
+
+    node = @nodes[id]
+    prove @child_at(:branch(id, word.text)) == node.branches.get(word.text)
+    prove @child_at(:wildcard(id)) == node.wildcard
+    if node.branches.get(word.text) is some(child) { children.push(child) }
+    if node.wildcard is some(child) { children.push(child) }
+  }
+
+  children
+}
+
 // Returns the leaf for a new cluster, and adds any nodes that are missing on the way to it.
 pub fn Tree.grow_leaf(edit self, words: [Word]) -> NodeId {
-  claim @path_of(result) is some(path) and path.word_count == words.size
+  claim @is_leaf_for(result, words)
   claim @has_grown_from(old self) and @has_no_new_dead_end_but(result, old self)
 
   var id = @grow_root(words.size)
   for depth, word in words.first_items(@leading_words) {
-    invariant @path_of(id) is some(path)
-      and path.word_count == words.size
-      and path.keys.size == depth
+    invariant @leads_to(id, words, depth)
     invariant @has_grown_from(old self) and @has_no_new_dead_end_but(id, old self)
 
     id = @grow_child(id, word)
@@ -251,6 +264,59 @@ pub spec fn Tree.has_grown_from(self, before: Tree) -> Bool {
 pub spec fn Tree.differs_only_in_ids(self, before: Tree, leaf: NodeId) -> Bool {
   @has_no_new_dead_end_but(leaf, before) and every id: NodeId {
     @path_of(id) == before.path_of(id) and (id == leaf or @ids_in(id) == before.ids_in(id))
+  }
+}
+
+// Whether this is a leaf for the message's length, and each key on the way to it is the message's
+// word or a wildcard.
+pub spec fn Tree.is_leaf_for(self, id: NodeId, words: [Word]) -> Bool {
+  @leads_to(id, words, min(@leading_words, words.size))
+}
+
+// The same for a node at any depth.
+spec fn Tree.leads_to(self, id: NodeId, words: [Word], depth: Int) -> Bool {
+  @path_of(id) is some(path)
+    and path.word_count == words.size
+    and path.keys.size == depth
+    and depth <= words.size
+    and every i, key in path.keys {
+      if key is some(text) { text == words[i].text }
+    }
+}
+
+// The node's parent, if this word can get from there to the node.
+spec fn Tree.parent_by(self, id: NodeId, word: Word) -> NodeId? {
+  match (try @nodes.get(id)).link {
+    :root(_) => none
+    :branch(parent, text) => if text == word.text { parent } else { none }
+    :wildcard(parent) => parent
+  }
+}
+
+proof fn one_level_down(tree: Tree, id: NodeId, words: [Word], depth: Int) {
+  require 0 <= depth < words.size
+  claim tree.leads_to(id, words, depth + 1)
+    == (tree.parent_by(id, words[depth]) is some(parent) and tree.leads_to(parent, words, depth))
+}
+
+// No two nodes have the same path, so clusters that are filed under the same keys share one leaf.
+pub proof fn paths_are_unique(tree: Tree, a: NodeId, b: NodeId) {
+  require tree.has_node(a), tree.path_of(a) == tree.path_of(b)
+  decreases tree.path_of(a)?.keys.size else 0
+  claim a == b
+
+  if tree.nodes[a].link is :branch(above_a, _) | :wildcard(above_a)
+      and tree.nodes[b].link is :branch(above_b, _) | :wildcard(above_b) {
+    paths_are_unique(tree, above_a, above_b)
+  }
+}
+
+proof fn has_root(tree: Tree, id: NodeId) {
+  decreases tree.path_of(id)?.keys.size else 0
+  claim if tree.path_of(id) is some(path) { tree.roots.has(path.word_count) }
+
+  if tree.nodes.get(id) is some(node) {
+    if node.link is :branch(parent, _) | :wildcard(parent) { has_root(tree, parent) }
   }
 }
 
