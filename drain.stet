@@ -144,11 +144,21 @@ pub fn Miner.add(edit self, message: Str) -> Mined {
     if (old @settings).is_variable(word) { result.template.tokens.get(position) is some(:slot(_)) }
   }
 
+  spec id = result.template.cluster_id
+  spec marked = marked_words(message, old @settings)
+
   // A message only joins a cluster that was live, and at least as similar as the threshold.
   claim if result.change is not :created {
-    (old self).cluster(result.template.cluster_id) is some(joined)
-      and matching.similarity(joined.template.tokens.value, marked_words(message, old @settings))
-        >= @settings.threshold
+    (old self).cluster(id) is some(was)
+      and matching.similarity(was.template.tokens.value, marked) >= @settings.threshold
+  }
+
+  // It joins the closest adequate cluster, and only starts a new one if there's none.
+  claim if result.change is not :created { (old self).is_adequate(id, marked) }
+  claim every other: Int {
+    if (old self).is_adequate(other, marked) {
+      result.change is not :created and (old self).is_as_close(id, other, marked)
+    }
   }
 
   // Unless the threshold is 0, joining never wipes out a template's wording.
@@ -157,7 +167,6 @@ pub fn Miner.add(edit self, message: Str) -> Mined {
   }
 
   // The template is its cluster's current one, and `change` says how it came about.
-  spec id = result.template.cluster_id
   claim @cluster(id) is some(now) and identical(now.template, result.template)
   claim match result.change {
     :created => not (old self).has_used(id) and result.template.version == 1
@@ -204,12 +213,30 @@ pub fn Miner.clusters(self) -> List<Cluster> {
 // least widening, and then to the oldest.
 fn Miner.closest(self, words: [Word]) -> Int? {
   claim if result is some(id) { @is_adequate(id, words) }
+  claim every other: Int {
+    if @is_adequate(other, words) { result is some(id) and @is_as_close(id, other, words) }
+  }
 
   var best: (F64, Int, Int)? = none
-  for leaf in @tree.leaves_matching(words) {
-    invariant if best is some(rank) { @is_adequate(rank.2, words) }
+  leaves = @tree.leaves_matching(words)
+  for leaves_done, leaf in leaves {
+    invariant if best is some(rank) { @is_rank(rank, words) }
+    invariant every other: Int {
+      if @is_adequate(other, words) and leaves[..leaves_done].has(@live[other].leaf) {
+        best is some(rank) and @is_as_close(rank.2, other, words)
+      }
+    }
 
-    for id in @tree.cluster_ids(leaf) {
+    ids = @tree.cluster_ids(leaf)
+    for ids_done, id in ids {
+      invariant if best is some(rank) { @is_rank(rank, words) }
+      invariant every other: Int {
+        if @is_adequate(other, words)
+            and (leaves[..leaves_done].has(@live[other].leaf) or ids[..ids_done].has(other)) {
+          best is some(rank) and @is_as_close(rank.2, other, words)
+        }
+      }
+
       fit = matching.fit(@live[id].cluster.template.tokens.value, words)
       if fit.similarity < @settings.threshold { continue }
       rank = (-fit.similarity, fit.changes, id)
@@ -336,11 +363,42 @@ spec fn order_agrees(recency: Recency, live: Map<Int, Entry>) -> Bool {
   recency.size() == live.size and every id: Int { recency.has(id) == live.has(id) }
 }
 
-// Whether this cluster is live, has the message's length, and meets the threshold.
+// Whether this cluster is live, is in a leaf whose path fits the message, and meets the threshold.
 spec fn Miner.is_adequate(self, id: Int, words: [Word]) -> Bool {
   @live.get(id) is some(entry)
-    and entry.cluster.template.tokens.size == words.size
-    and matching.similarity(entry.cluster.template.tokens.value, words) >= @settings.threshold
+    and @tree.is_leaf_for(entry.leaf, words)
+    and @similarity(id, words) >= @settings.threshold
+}
+
+// Whether the first cluster is the other, or is to be chosen before it.
+spec fn Miner.is_as_close(self, id: Int, other: Int, words: [Word]) -> Bool {
+  if @similarity(id, words) != @similarity(other, words) {
+    @similarity(id, words) > @similarity(other, words)
+  } else if @change_count(id, words) != @change_count(other, words) {
+    @change_count(id, words) < @change_count(other, words)
+  } else {
+    id <= other
+  }
+}
+
+// Whether this is what `closest` sorts an adequate cluster by.
+spec fn Miner.is_rank(self, rank: (F64, Int, Int), words: [Word]) -> Bool {
+  (dissimilarity, changes, id) = rank
+  @is_adequate(id, words)
+    and dissimilarity == -@similarity(id, words)
+    and changes == @change_count(id, words)
+}
+
+spec fn Miner.similarity(self, id: Int, words: [Word]) -> F64 {
+  matching.similarity(@tokens_of(id), words)
+}
+
+spec fn Miner.change_count(self, id: Int, words: [Word]) -> Int {
+  matching.change_count(@tokens_of(id), words)
+}
+
+spec fn Miner.tokens_of(self, id: Int) -> [Token] {
+  if @live.get(id) is some(entry) { entry.cluster.template.tokens.value } else { [] }
 }
 
 // A message's words, as std splits them and the user's function marks them.

@@ -90,6 +90,9 @@ pub spec fn accepts_all(tokens: [Token], words: [Word]) -> Bool {
 
 // The similarity, as README.md defines it.
 pub spec fn similarity(tokens: [Token], words: [Word]) -> F64 {
+  require tokens.size <= Int.max_value()
+  claim result >= 0.0
+
   agreeing = range_list(0, tokens.size).count(i => agrees_at(tokens, words, i))
   compared = range_list(0, tokens.size).count(i => not is_left_out(tokens, words, i))
   if compared == 0 { 1.0 } else { F64(agreeing) / F64(compared) }
