@@ -10,7 +10,7 @@ import ./layout
 import ./matching { Word }
 import ./recency { Recency }
 import ./template
-import ./tree { NodeId, Tree }
+import ./tree { NodeId, NodePath, Tree }
 
 pub type Template = template.Template
 pub type Token = template.Token
@@ -157,6 +157,15 @@ pub fn Miner.add(edit self, message: Str) -> Mined {
   claim if result.change is not :created { (old self).is_adequate(id, marked) }
   claim every other: Int {
     if (old self).is_adequate(other, marked) {
+      result.change is not :created and (old self).is_as_close(id, other, marked)
+    }
+  }
+
+  // The tree never hides a cluster whose template starts with the message's leading words.
+  claim every other: Int {
+    if (old self).cluster(other) is some(rival)
+        and starts_alike(rival.template.tokens.value, marked, @settings.leading_words)
+        and (old self).similarity(other, marked) >= @settings.threshold {
       result.change is not :created and (old self).is_as_close(id, other, marked)
     }
   }
@@ -345,16 +354,25 @@ spec fn total_count(live: Map<Int, Entry>) -> Int {
   live.values().sum(entry => entry.cluster.count)
 }
 
-// Each live cluster is listed in its leaf, which is one for its length, and nothing else is listed.
+// Each live cluster is listed in a leaf that suits its template, and nothing else is listed.
 spec fn tree_agrees(tree: Tree, live: Map<Int, Entry>) -> Bool {
   tree.listed_count() <= live.size
     and (every id, entry in live {
       tree.ids_in(entry.leaf).has(id)
         and tree.path_of(entry.leaf) is some(path)
-        and path.word_count == entry.cluster.template.tokens.size
+        and path_suits(path, entry.cluster.template.tokens.value, tree.leading_words)
     })
     and every leaf: NodeId {
       every id in tree.ids_in(leaf) { live.get(id) is some(entry) and entry.leaf == leaf }
+    }
+}
+
+// The path is for the template's length, and no key in it differs from a fixed word.
+spec fn path_suits(path: NodePath, tokens: [Token], leading_words: Int) -> Bool {
+  path.word_count == tokens.size
+    and path.keys.size == min(leading_words, tokens.size)
+    and every i, key in path.keys {
+      if key is some(text) and tokens[i] is :word(word) { word == text }
     }
 }
 
@@ -368,6 +386,12 @@ spec fn Miner.is_adequate(self, id: Int, words: [Word]) -> Bool {
   @live.get(id) is some(entry)
     and @tree.is_leaf_for(entry.leaf, words)
     and @similarity(id, words) >= @settings.threshold
+}
+
+// Whether the template has the message's length, and has its first few words as fixed ones.
+spec fn starts_alike(tokens: [Token], words: [Word], count: Int) -> Bool {
+  tokens.size == words.size
+    and every i in 0..min(count, words.size) { tokens[i] is :word(word) and word == words[i].text }
 }
 
 // Whether the first cluster is the other, or is to be chosen before it.
