@@ -99,7 +99,7 @@ pub type Miner {
   claim every pub method { identical(@settings, old @settings) }
   claim every pub method { @next_id >= old @next_id }
 
-pub fn Miner.new(take settings: Settings = Settings {}) -> Miner {
+pub fn Miner.new(take settings: Settings = Settings {}) -> Miner uses nothing {
   claim never panics
   claim identical(result.settings, old settings)
   claim every id: Int { result.cluster(id) is none }
@@ -132,8 +132,9 @@ internal proof fn leaves_are_bounded(miner: Miner, leaf: NodeId) {
   pigeonhole(neighbors, pair => pair.key, miner.tree.ids_in(leaf))
 }
 
-// Learns from one message, and returns it as a template and its parameters.
-pub fn Miner.add(edit self, message: Str) -> Mined {
+// Learns from one message, and returns it as a template and its parameters. It may use no port,
+// such as the clock or random numbers, since a replay has to give the same results.
+pub fn Miner.add(edit self, message: Str) -> Mined uses nothing {
   claim never panics except [increment]
   claim template.belong_together(result.template.tokens.value, result.parameters)
   claim template.filled(result.template.tokens.value, result.parameters) == message.bytes
