@@ -1,6 +1,7 @@
 // A program that condenses messages has to be able to put the results in records of its own.
 
 import bytes { Bytes }
+import codec
 import drain { Miner, Parameters, Settings, Template }
 import json { Json }
 
@@ -22,6 +23,29 @@ test "a message comes back from a record that was saved" {
   from_json = json.decode<Record>(json.encode(record()))
   from_bytes = bytes.try_decode<Record>(bytes.encode(record())) else panic("it was just encoded")
   loaded = each(from_json, from_bytes)
+  expect loaded == record()
+  expect loaded.template.fill(loaded.parameters) == message
+}
+
+const saved_json: Str = `
+  {
+    "template": {
+      "cluster_id": 1,
+      "version": 2,
+      "tokens": [{"word": "<*>"}, {"word": "took"}, {"slot": "marked"}, {"slot": "learned"}]
+    },
+    "parameters": {"values": ["12", "ms"], "spacing": [[0, " "], [2, "\t"], [4, "\n"]]}
+  }
+  `
+
+const saved_hex: Text = "827c6641c3822d617c786600412002410904410a62423132426d7383b838afae"
+  + "e6e864c16583433c2a3ec1658344746f6f6bc1e437c05982c1e437c0d1c80102"
+
+// A round trip would still pass if a format changed, and left callers' old records unreadable.
+test "a message comes back from a record that an earlier version saved" {
+  saved_bytes = codec.from_hex(saved_hex) else panic("it's written in hex")
+  from_bytes = bytes.try_decode<Record>(saved_bytes) else panic("the layout has changed")
+  loaded = each(json.decode<Record>(saved_json), from_bytes)
   expect loaded == record()
   expect loaded.template.fill(loaded.parameters) == message
 }
