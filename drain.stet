@@ -83,6 +83,8 @@ pub type Miner {
   claim every id, entry in @live { id < @next_id and entry.cluster.template.cluster_id == id }
   claim @evicted_messages >= 0 and every _, entry in @live { entry.cluster.count >= 1 }
   claim @live.size <= @settings.max_clusters
+
+  // The tree and the eviction order have just the live clusters, and every node leads to one.
   claim tree_agrees(@tree, @live)
   claim every id: NodeId { not @tree.is_dead_end(id) }
   claim order_agrees(@recency, @live) and @recency.capacity() == @settings.max_clusters
@@ -110,26 +112,6 @@ pub fn Miner.new(take settings: Settings = Settings {}) -> Miner uses nothing {
     recency: Recency.new(settings.max_clusters),
     settings,
   }
-}
-
-// The tree has at most one path's worth of nodes for each cluster that the miner may hold.
-internal proof fn tree_is_bounded(miner: Miner) {
-  claim miner.tree.node_count() <= miner.settings.max_clusters * (miner.settings.leading_words + 1)
-
-  tree.size_is_bounded(miner.tree)
-}
-
-// The limit on a leaf holds of the live clusters that have its path, and not just of its list.
-internal proof fn leaves_are_bounded(miner: Miner, leaf: NodeId) {
-  spec neighbors = miner.live.entry_list()
-    .filter(pair => miner.tree.path_of(pair.value.leaf) == miner.tree.path_of(leaf))
-  claim neighbors.size <= miner.settings.max_leaf_clusters
-
-  prove every pair in neighbors { pair.value.leaf == leaf } by {
-    tree.paths_are_unique(miner.tree, pair.value.leaf, leaf)
-  }
-
-  pigeonhole(neighbors, pair => pair.key, miner.tree.ids_in(leaf))
 }
 
 // Learns from one message, and returns it as a template and its parameters. It may use no port,
@@ -343,6 +325,26 @@ fn make_room(
   entry = live.swap_remove(id) else never
   tree.unfile(entry.leaf, id)
   entry
+}
+
+// The tree has at most one path's worth of nodes for each cluster that the miner may hold.
+internal proof fn tree_is_bounded(miner: Miner) {
+  claim miner.tree.node_count() <= miner.settings.max_clusters * (miner.settings.leading_words + 1)
+
+  tree.size_is_bounded(miner.tree)
+}
+
+// The limit on a leaf holds of the live clusters that have its path, and not just of its list.
+internal proof fn leaves_are_bounded(miner: Miner, leaf: NodeId) {
+  spec neighbors = miner.live.entry_list()
+    .filter(pair => miner.tree.path_of(pair.value.leaf) == miner.tree.path_of(leaf))
+  claim neighbors.size <= miner.settings.max_leaf_clusters
+
+  prove every pair in neighbors { pair.value.leaf == leaf } by {
+    tree.paths_are_unique(miner.tree, pair.value.leaf, leaf)
+  }
+
+  pigeonhole(neighbors, pair => pair.key, miner.tree.ids_in(leaf))
 }
 
 spec fn has_no_marked_word(tokens: [Token], settings: Settings) -> Bool {

@@ -1,0 +1,37 @@
+// The lemmas that only the proofs in tree.stet use.
+
+part of tree
+
+// A message gets to a node just if it gets to its parent, and its next word fits the link.
+proof fn one_level_down(tree: Tree, id: NodeId, words: [Word], depth: Int) {
+  require 0 <= depth < words.size
+  claim tree.leads_to(id, words, depth + 1)
+    == (tree.parent_by(id, words[depth]) is some(parent) and tree.leads_to(parent, words, depth))
+}
+
+// Every node is below the root for its length.
+proof fn has_root(tree: Tree, id: NodeId) {
+  decreases tree.path_of(id)?.keys.size else 0
+  claim if tree.path_of(id) is some(path) { tree.roots.has(path.word_count) }
+
+  if tree.nodes.get(id) is some(node) {
+    if node.link is :branch(parent, _) | :wildcard(parent) { has_root(tree, parent) }
+  }
+}
+
+// A node costs one more than its level, and a child or a cluster of its own pays at least that.
+proof fn each_node_is_paid_for(nodes: [Node], last_level: Int) {
+  require every node in nodes {
+    node.path.keys.size <= last_level and node.child_count() + node.cluster_ids.size > 0
+  }
+
+  claim nodes.size + nodes.sum(node => node.path.keys.size)
+    <= nodes.sum(node => node.child_count() * (node.path.keys.size + 1))
+      + nodes.sum(node => node.cluster_ids.size) * (last_level + 1)
+
+  if nodes.last() is some(node) {
+    each_node_is_paid_for(nodes[..nodes.size - 1], last_level)
+    prove 1 + node.path.keys.size
+      <= node.child_count() * (node.path.keys.size + 1) + node.cluster_ids.size * (last_level + 1)
+  }
+}
