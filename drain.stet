@@ -195,7 +195,8 @@ pub fn Miner.cluster(self, id: Int) -> Cluster? { (try @live.get(id)).cluster }
 // Returns the live clusters, oldest first.
 pub fn Miner.clusters(self) -> List<Cluster> {
   claim never panics
-  claim result.size <= @settings.max_clusters
+  claim result.size == @live.size and result.size <= @settings.max_clusters
+  claim every cluster in result { identical(@cluster(cluster.template.cluster_id), cluster) }
   claim result.sum(cluster => cluster.count) + @evicted_messages == @messages_seen
 
   @live.map((_, entry) => entry.cluster).sorted_by(cluster => cluster.template.cluster_id)
