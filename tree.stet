@@ -113,7 +113,6 @@ pub fn Tree.grow_leaf(edit self, words: [Word]) -> NodeId {
   var id = @grow_root(words.size)
   for depth, word in words.first_items(@leading_words) {
     invariant @leads_to(id, words, depth)
-    invariant @has_grown_from(old self) and @has_no_new_dead_end_but(id, old self)
 
     id = @grow_child(id, word)
   }
@@ -175,7 +174,6 @@ fn Tree.grow_root(edit self, word_count: Int) -> NodeId {
   claim @path_of(result) == NodePath { word_count, keys: [] }
   claim @has_grown_from(old self) and @has_no_new_dead_end_but(result, old self)
 
-  prove @child_at(:root(word_count)) == @roots.get(word_count)
   @roots.get(word_count) else @add_node(:root(word_count))
 }
 
@@ -327,8 +325,6 @@ pub spec fn Tree.has_no_new_dead_end_but(self, exception: NodeId?, before: Tree)
 pub proof fn size_is_bounded(tree: Tree) {
   require every id: NodeId { not tree.is_dead_end(id) }
   claim tree.node_count() <= tree.listed_count() * (tree.leading_words + 1)
-
-  prove every id, _ in tree.nodes { not tree.is_dead_end(id) }
 
   each_node_is_paid_for(tree.nodes.values(), tree.leading_words)
 }

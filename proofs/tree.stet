@@ -29,9 +29,5 @@ proof fn each_node_is_paid_for(nodes: [Node], last_level: Int) {
     <= nodes.sum(node => node.child_count() * (node.path.keys.size + 1))
       + nodes.sum(node => node.cluster_ids.size) * (last_level + 1)
 
-  if nodes.last() is some(node) {
-    each_node_is_paid_for(nodes[..nodes.size - 1], last_level)
-    prove 1 + node.path.keys.size
-      <= node.child_count() * (node.path.keys.size + 1) + node.cluster_ids.size * (last_level + 1)
-  }
+  if nodes.last() is some(node) { each_node_is_paid_for(nodes[..nodes.size - 1], last_level) }
 }
