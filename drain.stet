@@ -5,6 +5,8 @@ pub module
 must only panic explicitly
 must terminate
 
+part proofs/drain
+
 import ./counter { increment }
 import ./layout
 import ./matching { Word }
@@ -98,8 +100,9 @@ pub type Miner {
   claim @tree.leading_words == @settings.leading_words
   claim @tree.max_branches == @settings.max_branches
   claim @tree.max_leaf_clusters == @settings.max_leaf_clusters
-  claim every pub method { identical(@settings, old @settings) }
-  claim every pub method { @next_id >= old @next_id }
+  claim every method {
+    identical(@settings, old @settings) and @next_id >= old @next_id
+  }
 
 pub fn Miner.new(take settings: Settings = Settings {}) -> Miner uses nothing {
   claim never panics
@@ -158,28 +161,8 @@ pub fn Miner.add(edit self, message: Str) -> Mined uses nothing {
     any token in result.template.tokens.value { token is :word(_) }
   }
 
-  // The template is its cluster's current one, and `change` says how it came about.
-  claim @cluster(id) is some(now) and identical(now.template, result.template)
-  claim match result.change {
-    :created => not (old self).has_used(id) and result.template.version == 1
-    :widened => {
-      (old self).cluster(id) is some(was) and result.template.version == was.template.version + 1
-    }
-    :unchanged => (old self).cluster(id) is some(was) and identical(result.template, was.template)
-  }
-
-  // Every other cluster is left alone, unless it's reported as evicted.
-  claim every other: Int {
-    if other == result.evicted?.template.cluster_id {
-      identical(result.evicted, (old self).cluster(other)) and @cluster(other) is none
-    } else {
-      other == id or identical(@cluster(other), (old self).cluster(other))
-    }
-  }
-
-  claim @messages_seen == old @messages_seen + 1
-  claim @evicted_messages == old @evicted_messages + (result.evicted?.count else 0)
-  claim @evicted_clusters == old @evicted_clusters + Int(result.evicted is not none)
+  // The result tells just what happened to the clusters and the totals.
+  claim @is_reported(old self, result.template, result.change, result.evicted)
 
   parts = layout.split(message)
   words = parts.words.map(text => Word { text, is_marked: @settings.is_variable(text) })
@@ -246,6 +229,8 @@ type Placed { template: Template, change: Change, evicted: Cluster? = none }
 
 fn Miner.join(edit self, id: Int, words: [Word]) -> Placed {
   proved require @is_adequate(id, words)
+  claim result.template.cluster_id == id and result.change is not :created
+  claim @is_reported(old self, result.template, result.change, result.evicted)
   claim matching.accepts_all(result.template.tokens.value, words)
   claim if result.change is :widened and @settings.threshold > 0.0 {
     any token in result.template.tokens.value { token is :word(_) }
@@ -268,8 +253,11 @@ fn Miner.join(edit self, id: Int, words: [Word]) -> Placed {
 fn Miner.create(edit self, words: [Word]) -> Placed {
   proved require every word in words { word.is_marked == @settings.is_variable(word.text) }
   claim matching.accepts_all(result.template.tokens.value, words)
+  claim result.change is :created
+  claim @is_reported(old self, result.template, result.change, result.evicted)
 
   leaf = @tree.grow_leaf(words)
+  proof empty_nodes_are_ignored(old @tree, @tree, @live)
   evicted = make_room(edit @live, edit @tree, edit @recency, leaf)
   if evicted is some(entry) {
     increment(edit @evicted_clusters)
@@ -282,13 +270,21 @@ fn Miner.create(edit self, words: [Word]) -> Placed {
   first = Template { cluster_id: @next_id, version: 1, tokens }
   cluster = Cluster { template: first, count: 1 }
   increment(edit @messages_seen)
+  spec unfiled = @tree
+  spec others = @live
   @live[@next_id] = Entry { cluster, leaf, latest_message: @messages_seen }
   @tree.file(leaf, @next_id)
+  proof filing_keeps_agreement(unfiled, others, @tree, @live, @next_id)
   @recency.add(@next_id)
   increment(edit @next_id)
 
   // This comes last, since the new cluster's leaf may be the one that was emptied.
-  if evicted is some(entry) { @tree.prune(entry.leaf) }
+  if evicted is some(entry) {
+    spec unpruned = @tree
+    @tree.prune(entry.leaf)
+    proof empty_nodes_are_ignored(@tree, unpruned, @live)
+  }
+
   Placed { template: first, change: :created, evicted: evicted?.cluster }
 }
 
@@ -304,12 +300,20 @@ fn make_room(
   leaf: NodeId,
 ) -> Entry? {
   proved require tree.has_node(leaf) and tree_agrees(tree, live) and order_agrees(recency, live)
+  proved require every id, entry in live { entry.cluster.template.cluster_id == id }
   claim tree_agrees(tree, live) and order_agrees(recency, live)
   claim tree.has_no_new_dead_end_but(result?.leaf, old tree)
   claim every id: NodeId { tree.path_of(id) == (old tree).path_of(id) }
   claim total_count(live) + (result?.cluster.count else 0) == total_count(old live)
-  claim every id, entry in live { identical((old live).get(id), entry) }
-  claim if result is some(entry) { tree.has_node(entry.leaf) and (old live).values().has(entry) }
+  claim if result is some(entry) { tree.has_node(entry.leaf) }
+  claim every id: Int {
+    if id == result?.cluster.template.cluster_id {
+      identical(result, (old live).get(id)) and not live.has(id)
+    } else {
+      identical(live.get(id), (old live).get(id))
+    }
+  }
+
   claim tree.has_room(leaf) and live.size < recency.capacity()
 
   neighbors = tree.cluster_ids(leaf)
@@ -346,6 +350,42 @@ internal proof fn leaves_are_bounded(miner: Miner, leaf: NodeId) {
   }
 
   pigeonhole(neighbors, pair => pair.key, miner.tree.ids_in(leaf))
+}
+
+// Whether these are the only differences from the miner as it was one message ago.
+spec fn Miner.is_reported(
+  self,
+  before: Miner,
+  chosen: Template,
+  change: Change,
+  evicted: Cluster?,
+) -> Bool {
+  @reports_template(before, chosen, change)
+    and @leaves_others_alone(before, chosen.cluster_id, evicted)
+    and @messages_seen == before.messages_seen + 1
+    and @evicted_messages == before.evicted_messages + (evicted?.count else 0)
+    and @evicted_clusters == before.evicted_clusters + Int(evicted is not none)
+}
+
+// The template is its cluster's current one, and `change` says how it came about.
+spec fn Miner.reports_template(self, before: Miner, chosen: Template, change: Change) -> Bool {
+  id = chosen.cluster_id
+  @cluster(id) is some(now) and identical(now.template, chosen) and match change {
+    :created => not before.has_used(id) and chosen.version == 1
+    :widened => before.cluster(id) is some(was) and chosen.version == was.template.version + 1
+    :unchanged => before.cluster(id) is some(was) and identical(chosen, was.template)
+  }
+}
+
+// Every cluster but this one is as it was, unless it's the one that's reported as evicted.
+spec fn Miner.leaves_others_alone(self, before: Miner, id: Int, evicted: Cluster?) -> Bool {
+  every other: Int {
+    if other == evicted?.template.cluster_id {
+      identical(evicted, before.cluster(other)) and @cluster(other) is none
+    } else {
+      other == id or identical(@cluster(other), before.cluster(other))
+    }
+  }
 }
 
 spec fn has_no_marked_word(tokens: [Token], settings: Settings) -> Bool {

@@ -1,0 +1,31 @@
+// The lemmas that only the proofs in drain.stet use.
+
+part of drain
+
+// Growing or pruning the tree doesn't change whether it agrees with the live clusters.
+proof fn empty_nodes_are_ignored(smaller: Tree, larger: Tree, live: Map<Int, Entry>) {
+  require larger.has_grown_from(smaller), larger.leading_words == smaller.leading_words
+  claim tree_agrees(smaller, live) == tree_agrees(larger, live)
+}
+
+// They still agree once a new cluster is both live and listed in a leaf that suits it.
+proof fn filing_keeps_agreement(
+  tree_before: Tree,
+  live_before: Map<Int, Entry>,
+  tree: Tree,
+  live: Map<Int, Entry>,
+  id: Int,
+) {
+  require tree_agrees(tree_before, live_before), tree.leading_words == tree_before.leading_words
+  require not live_before.has(id), live.has(id), live.size == live_before.size + 1
+  require every other: Int {
+    other == id or identical(live.get(other), live_before.get(other))
+  }
+
+  require tree.differs_only_in_ids(tree_before, live[id].leaf)
+  require tree.ids_in(live[id].leaf) == tree_before.ids_in(live[id].leaf) + [id]
+  require tree.listed_count() == tree_before.listed_count() + 1
+  require tree.path_of(live[id].leaf) is some(path)
+    and path_suits(path, live[id].cluster.template.tokens.value, tree.leading_words)
+  claim tree_agrees(tree, live)
+}
