@@ -81,27 +81,48 @@ a header that every line has, such as a timestamp.
 
 ## What's proved
 
-These are about calls that return. The miner panics if its tree, its eviction order and its clusters
-ever disagree, and that this never happens is only tested.
+These hold for any settings and any stream. They assume that your `is_variable` returns, that memory
+doesn't run out, and that Stet's own libraries keep their claims.
 
-- Filling the template and parameters that `add` returned gives the message, byte for byte, whatever
-  was added before or after it (proved.stet).
-- Each `add` counts one message, and the live clusters' counts plus `evicted_messages` equal
-  `messages_seen`. `evicted_messages` grows by just the count of the cluster that `add` reports as
-  evicted.
-- There are never more than `max_clusters` live clusters. No leaf lists more than
-  `max_leaf_clusters`, and no node has branches for more than `max_branches` words. That each live
-  cluster is listed in its leaf, and that empty nodes are removed, is only tested.
-- A word that `is_variable` marks is a slot in the template that's returned for its message.
+- **No panics.** `Miner.new`, `add`, `clusters` and `fill` end, and don't panic, unless one of the
+  miner's 64-bit counters overflows. The tree and the eviction order always have just the live
+  clusters.
+- **Recovery.** Filling the template and parameters that `add` returned gives the message, byte for
+  byte, whatever was added before or after it (proved.stet).
+- **Versions.** An id and a version name one template in a miner. If you store a template only when
+  `change` isn't `unchanged`, and look it up by those two numbers, you still get every message back
+  (proved.stet).
+- **Counts.** Each `add` counts one message, and the live clusters' counts plus `evicted_messages`
+  equal `messages_seen`. `evicted_messages` grows by just the count of the cluster that `add` reports
+  as evicted. No cluster changes or goes but that one and the message's own.
+- **Limits.** There are never more than `max_clusters` live clusters, or `max_leaf_clusters` of them
+  filed under the same length and keys. No node has branches for more than `max_branches` words, and
+  the tree has at most `max_clusters * (leading_words + 1)` nodes. None of that bounds bytes.
+- **Words.** A message's words are its runs of bytes between ASCII whitespace, and its template has a
+  token for each. A word that `is_variable` marks is a slot there, and is never a fixed word of any
+  live template. `has_digit` is true just if a word has one of 0 to 9.
+- **The choice of cluster.** A message never joins a cluster that's less similar than the threshold.
+  It joins the closest adequate candidate, with ties settled as above, and only starts a new cluster
+  if there's none. The candidates are the clusters of its length whose keys are each its word or a
+  wildcard. They include every one whose template starts with its leading words. The similarity is
+  compared as an F64.
+- **Widening.** Unless the threshold is 0, a template that widens keeps at least one fixed word.
+
+The compiler also checks that `Miner.new` and `add` use no clock, random numbers or other input.
 
 ## What's only tested
 
-- Which cluster a message joins, how it's widened, and which is evicted. These are compared with a
-  plain model on generated streams (tests/model.tests).
-- An id and a version name one template, and a replay gives the same results.
+- Which leading words are filed under a wildcard, when a cluster is evicted and which one, and that a
+  template has no more slots than it needs. These are compared with a plain model on generated streams
+  (tests/model.tests).
+- A replay gives the same results.
 - A repeated message starts no new cluster while its last one is live.
-- Saving and loading a template and its parameters.
-- Half a million messages with constant eviction, and a message of a million words (test/large.stet).
+- The default settings, and the order of `clusters()`.
+- Saving and loading a template and its parameters, and reading a record that was saved earlier.
+- Half a million messages with constant eviction, a message of a million words, and a miner that's
+  filled to its default limits (test/large.stet).
+
+A setting's range is checked at run time, as the `Settings` are built.
 
 On one core, the demo mines a million lines of 300 wordings in under half a second. A million lines
 of random words, which keep the miner full, take about 20 seconds and 40 MB.
