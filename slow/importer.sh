@@ -1,5 +1,6 @@
 #!/bin/sh
-# Releases README.md's example as a user would: in a new project, with an empty cache.
+# Releases README.md's example as a user would: in a new project, with an empty cache. Then it has
+# that project ask for every other proof that a user can.
 #
 # A user's release proves this package's claims again, and `stet add` doesn't copy proofs/found/. So
 # a proof that only just passes here can stop every program that imports the package.
@@ -25,3 +26,9 @@ CARD PAYMENT TO ALDI   7.15
 2 CARD PAYMENT TO <*> <*>
 1 ATM WITHDRAWAL <*>
 END
+
+# These lines reach the package's guards and loops, and `prove deps` reaches all of its claims.
+printf 'must only panic explicitly\nmust terminate\n\n' | cat - src/main.stet > strict.stet
+mv strict.stet src/main.stet
+stet release
+stet prove deps
