@@ -31,7 +31,8 @@ pub fn Recency.touch(edit self, id: Int) {
   claim @size() == (old self).size() and @capacity() == (old self).capacity()
   claim every other: Int { @has(other) == (old self).has(other) }
 
-  _ = @order.put(id, (), weight: 0)
+  @remove(id)
+  @add(id)
 }
 
 pub fn Recency.remove(edit self, id: Int) {

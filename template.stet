@@ -77,7 +77,7 @@ pub fn Template.fill(self, parameters: Parameters) -> Text fails FillError {
 
 // Takes the parameters from a message that has all of the tokens' fixed words.
 pub fn parameters_of(take message: Layout, tokens: [Token]) -> Parameters {
-  require message.words.size == tokens.size
+  proved require message.words.size == tokens.size
   claim result.values.size == tokens.count(token => token is :slot(_))
   claim identical(result.spacing, old message.spacing)
   claim if covers(tokens, old message.words) {

@@ -156,12 +156,14 @@ pub fn Tree.prune(edit self, leaf: NodeId) {
     if @is_dead_end(other) { other != leaf and (old self).is_dead_end(other) }
   }
 
+  // A `while` would need a proof that it ends, which a user's `must terminate` doesn't pick up.
   var id = leaf
-  while @nodes[id].is_empty() {
+  for removed in 0..@nodes.size {
     invariant @has_node(id) and (old self).has_grown_from(self)
     invariant @has_no_new_dead_end_but(id, old self) and (id == leaf or not @has_node(leaf))
-    decreases @nodes.size
+    invariant @nodes.size == old @nodes.size - removed
 
+    if not @nodes[id].is_empty() { return }
     id = @remove_node(id) else return
   }
 }
