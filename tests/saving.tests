@@ -27,6 +27,15 @@ test "a message comes back from a record that was saved" {
   expect loaded.template.fill(loaded.parameters) == message
 }
 
+// To condense a stream, a caller stores each template once, and the parameters for every message.
+test "a template and its parameters can be saved apart" {
+  Record { template, parameters } = record()
+  loaded = json.decode<Template>(json.encode(template))
+  expect loaded.fill(json.decode<Parameters>(json.encode(parameters))) == message
+  expect bytes.try_decode<Template>(bytes.encode(template)) == template
+  expect bytes.try_decode<Parameters>(bytes.encode(parameters)) == parameters
+}
+
 const saved_json: Str = `
   {
     "template": {
