@@ -1,6 +1,8 @@
 // Laws about several calls. This file is only here for its proofs, and users can't import it.
 
-import ./drain { Mined, Miner, Settings, Template }
+import bytes
+import json
+import ./drain { Mined, Miner, Parameters, Settings, Template }
 
 // A message comes back exactly, whatever the miner had seen before and whatever it sees later.
 pub fn add_then_carry_on(edit miner: Miner, message: Str, later_messages: [Text]) -> Mined {
@@ -9,6 +11,31 @@ pub fn add_then_carry_on(edit miner: Miner, message: Str, later_messages: [Text]
   mined = miner.add(message)
   for later in later_messages { _ = miner.add(later) }
   mined
+}
+
+// A message comes back from its template and its parameters, when each was saved by itself.
+pub fn through_json(edit miner: Miner, message: Str) -> Text? {
+  claim succeeds and result is some(restored) and restored == message
+
+  proof maps_go_by_entries()
+  mined = miner.add(message)
+  template = try json.try_decode<Template>(json.encode(mined.template))
+  parameters = try json.try_decode<Parameters>(json.encode(mined.parameters))
+  prove identical(template, mined.template)
+  prove identical(parameters, mined.parameters)
+  template.fill(parameters)
+}
+
+pub fn through_bytes(edit miner: Miner, message: Str) -> Text? {
+  claim succeeds and result is some(restored) and restored == message
+
+  proof maps_go_by_entries()
+  mined = miner.add(message)
+  template = try bytes.try_decode<Template>(bytes.encode(mined.template))
+  parameters = try bytes.try_decode<Parameters>(bytes.encode(mined.parameters))
+  prove identical(template, mined.template)
+  prove identical(parameters, mined.parameters)
+  template.fill(parameters)
 }
 
 // An id and a version name one template, however many messages come between two of its uses.
