@@ -92,6 +92,8 @@ doesn't run out, and that Stet's own libraries keep their claims.
 - **Versions.** An id and a version name one template in a miner. If you store a template only when
   `change` isn't `unchanged`, and look it up by those two numbers, you still get every message back
   (proved.stet).
+- **Saving.** You also get the message back after its template and its parameters have each been
+  written and read, as JSON or as bytes (proved.stet).
 - **Counts.** Each `add` counts one message, and the live clusters' counts plus `evicted_messages`
   equal `messages_seen`. `evicted_messages` grows by just the count of the cluster that `add` reports
   as evicted. No cluster changes or goes but that one and the message's own.
@@ -118,7 +120,7 @@ The compiler also checks that `Miner.new` and `add` use no clock, random numbers
 - A replay gives the same results.
 - A repeated message starts no new cluster while its last one is live.
 - The default settings, and the order of `clusters()`.
-- Saving and loading a template and its parameters, and reading a record that was saved earlier.
+- Reading a record that an earlier version of the package saved.
 - Half a million messages with constant eviction, a message of a million words, and a miner that's
   filled to its default limits (test/large.stet).
 

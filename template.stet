@@ -23,6 +23,9 @@ Template is Bytes
 // whitespace.
 pub data Parameters { values: List<Text>, spacing: Spacing = Map() }
 
+Parameters is Json
+Parameters is Bytes
+
 // The parameters can't have come with this template.
 pub type FillError = wrong_value_count(slots: Int, values: Int) | misplaced_spacing(Int)
 
