@@ -108,15 +108,15 @@ doesn't run out, and that Stet's own libraries keep their claims.
   if there's none. The candidates are the clusters of its length whose keys are each its word or a
   wildcard. They include every one whose template starts with its leading words. The similarity is
   compared as an F64.
-- **Widening.** Unless the threshold is 0, a template that widens keeps at least one fixed word.
+- **Widening.** A new template has all of its message's unmarked words, and a message that joins it
+  turns just the words that differ into slots. Unless the threshold is 0, at least one word stays.
 
 The compiler also checks that `Miner.new` and `add` use no clock, random numbers or other input.
 
 ## What's only tested
 
-- Which leading words are filed under a wildcard, when a cluster is evicted and which one, and that a
-  template has no more slots than it needs. These are compared with a plain model on generated streams
-  (tests/model.tests).
+- Which leading words are filed under a wildcard, and when a cluster is evicted and which one. These
+  are compared with a plain model on generated streams (tests/model.tests).
 - A replay gives the same results.
 - A repeated message starts no new cluster while its last one is live.
 - The default settings, and the order of `clusters()`.

@@ -156,6 +156,14 @@ pub fn Miner.add(edit self, message: Str) -> Mined uses nothing {
     }
   }
 
+  // A new template has all of the unmarked words, and joining turns just those that differ into
+  // slots. So a template fits all of its cluster's messages, and has no slot that it doesn't need.
+  claim if result.change is :created {
+    matching.is_first(result.template.tokens.value, marked)
+  } else {
+    matching.is_widening(result.template.tokens.value, (old self).tokens_of(id), marked)
+  }
+
   // Unless the threshold is 0, joining never wipes out a template's wording.
   claim if result.change is :widened and @settings.threshold > 0.0 {
     any token in result.template.tokens.value { token is :word(_) }
@@ -232,6 +240,7 @@ fn Miner.join(edit self, id: Int, words: [Word]) -> Placed {
   claim result.template.cluster_id == id and result.change is not :created
   claim @is_reported(old self, result.template, result.change, result.evicted)
   claim matching.accepts_all(result.template.tokens.value, words)
+  claim matching.is_widening(result.template.tokens.value, (old self).tokens_of(id), words)
   claim if result.change is :widened and @settings.threshold > 0.0 {
     any token in result.template.tokens.value { token is :word(_) }
   }
@@ -253,6 +262,7 @@ fn Miner.join(edit self, id: Int, words: [Word]) -> Placed {
 fn Miner.create(edit self, words: [Word]) -> Placed {
   proved require every word in words { word.is_marked == @settings.is_variable(word.text) }
   claim matching.accepts_all(result.template.tokens.value, words)
+  claim matching.is_first(result.template.tokens.value, words)
   claim result.change is :created
   claim @is_reported(old self, result.template, result.change, result.evicted)
 

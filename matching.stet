@@ -10,7 +10,7 @@ pub data Fit { similarity: F64, changes: Int }
 
 // Returns the tokens of a cluster that has seen only this message.
 pub fn first_tokens(words: [Word]) -> List<Token> {
-  claim accepts_all(result, words)
+  claim accepts_all(result, words) and is_first(result, words)
 
   words.map(word => if word.is_marked { Token.slot(:marked) } else { Token.word(word.text) })
 }
@@ -51,14 +51,7 @@ pub fn widened(tokens: [Token], words: [Word]) -> List<Token>? {
   require tokens.size == words.size
   claim (result is none) == accepts_all(tokens, words)
   claim if result is some(wider) { accepts_all(wider, words) }
-
-  // Just the tokens that have to change become learned slots.
-  claim if result is some(wider) {
-    every i in 0..tokens.size {
-      if changes_at(tokens, words, i) { wider[i] is :slot(:learned) } else { wider[i] == tokens[i] }
-    }
-  }
-
+  claim if result is some(wider) { is_widening(wider, tokens, words) }
   claim if result is some(wider) and similarity(tokens, words) > 0.0 {
     any token in wider { token is :word(_) }
   }
@@ -85,6 +78,24 @@ pub spec fn accepts_all(tokens: [Token], words: [Word]) -> Bool {
       :word(fixed) => not words[position].is_marked and fixed == words[position].text
       :slot(origin) => origin is :learned or words[position].is_marked
     }
+  }
+}
+
+// Whether the tokens are the message's words, with a marked slot for each one that's marked.
+pub spec fn is_first(tokens: [Token], words: [Word]) -> Bool {
+  tokens.size == words.size and every i, word in words {
+    if word.is_marked {
+      tokens[i] is :slot(:marked)
+    } else {
+      tokens[i] is :word(fixed) and fixed == word.text
+    }
+  }
+}
+
+// Whether just the tokens that have to change for this message have become learned slots.
+pub spec fn is_widening(wider: [Token], tokens: [Token], words: [Word]) -> Bool {
+  wider.size == tokens.size and every i in 0..tokens.size {
+    if changes_at(tokens, words, i) { wider[i] is :slot(:learned) } else { wider[i] == tokens[i] }
   }
 }
 
