@@ -100,6 +100,8 @@ doesn't run out, and that Stet's own libraries keep their claims.
 - **Limits.** There are never more than `max_clusters` live clusters, or `max_leaf_clusters` of them
   filed under the same length and keys. No node has branches for more than `max_branches` words, and
   the tree has at most `max_clusters * (leading_words + 1)` nodes. None of that bounds bytes.
+- **Eviction.** A cluster is only evicted for a new one, and only if the miner or the new one's leaf
+  is full.
 - **Words.** A message's words are its runs of bytes between ASCII whitespace, and its template has a
   token for each. A word that `is_variable` marks is a slot there, and is never a fixed word of any
   live template. `has_digit` is true just if a word has one of 0 to 9.
@@ -115,8 +117,8 @@ The compiler also checks that `Miner.new` and `add` use no clock, random numbers
 
 ## What's only tested
 
-- Which leading words are filed under a wildcard, and when a cluster is evicted and which one. These
-  are compared with a plain model on generated streams (tests/model.tests).
+- Which leading words are filed under a wildcard, and which cluster is evicted. These are compared
+  with a plain model on generated streams (tests/model.tests).
 - A replay gives the same results.
 - A repeated message starts no new cluster while its last one is live.
 - The default settings, and the order of `clusters()`.

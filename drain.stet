@@ -169,6 +169,11 @@ pub fn Miner.add(edit self, message: Str) -> Mined uses nothing {
     any token in result.template.tokens.value { token is :word(_) }
   }
 
+  // A cluster is only evicted to make room for a new one, in a miner or a leaf that was full.
+  claim if result.evicted is not none {
+    result.change is :created and (old self).is_full_at(@live[id].leaf)
+  }
+
   // The result tells just what happened to the clusters and the totals.
   claim @is_reported(old self, result.template, result.change, result.evicted)
 
@@ -238,6 +243,7 @@ type Placed { template: Template, change: Change, evicted: Cluster? = none }
 fn Miner.join(edit self, id: Int, words: [Word]) -> Placed {
   proved require @is_adequate(id, words)
   claim result.template.cluster_id == id and result.change is not :created
+  claim result.evicted is none
   claim @is_reported(old self, result.template, result.change, result.evicted)
   claim matching.accepts_all(result.template.tokens.value, words)
   claim matching.is_widening(result.template.tokens.value, (old self).tokens_of(id), words)
@@ -265,6 +271,9 @@ fn Miner.create(edit self, words: [Word]) -> Placed {
   claim matching.is_first(result.template.tokens.value, words)
   claim result.change is :created
   claim @is_reported(old self, result.template, result.change, result.evicted)
+  claim if result.evicted is not none {
+    (old self).is_full_at(@live[result.template.cluster_id].leaf)
+  }
 
   leaf = @tree.grow_leaf(words)
   proof empty_nodes_are_ignored(old @tree, @tree, @live)
@@ -325,6 +334,7 @@ fn make_room(
   }
 
   claim tree.has_room(leaf) and live.size < recency.capacity()
+  claim (result is none) == ((old tree).has_room(leaf) and old live.size < recency.capacity())
 
   neighbors = tree.cluster_ids(leaf)
   id = if neighbors.size >= tree.max_leaf_clusters {
@@ -396,6 +406,11 @@ spec fn Miner.leaves_others_alone(self, before: Miner, id: Int, evicted: Cluster
       other == id or identical(@cluster(other), before.cluster(other))
     }
   }
+}
+
+// Whether a new cluster in this leaf would break one of the two limits on clusters.
+spec fn Miner.is_full_at(self, leaf: NodeId) -> Bool {
+  @live.size >= @settings.max_clusters or @tree.ids_in(leaf).size >= @settings.max_leaf_clusters
 }
 
 spec fn has_no_marked_word(tokens: [Token], settings: Settings) -> Bool {
