@@ -96,7 +96,8 @@ doesn't run out, and that Stet's own libraries keep their claims.
   written and read, as JSON or as bytes (proved.stet).
 - **Counts.** Each `add` counts one message, and the live clusters' counts plus `evicted_messages`
   equal `messages_seen`. `evicted_messages` grows by just the count of the cluster that `add` reports
-  as evicted. No cluster changes or goes but that one and the message's own.
+  as evicted. No cluster changes or goes but that one and the message's own. `clusters()` lists each
+  live one once, oldest first.
 - **Limits.** There are never more than `max_clusters` live clusters, or `max_leaf_clusters` of them
   filed under the same length and keys. No node has branches for more than `max_branches` words, and
   the tree has at most `max_clusters * (leading_words + 1)` nodes. None of that bounds bytes.
@@ -121,7 +122,7 @@ The compiler also checks that `Miner.new` and `add` use no clock, random numbers
   with a plain model on generated streams (tests/model.tests).
 - A replay gives the same results.
 - A repeated message starts no new cluster while its last one is live.
-- The default settings, and the order of `clusters()`.
+- The default settings.
 - Reading a record that an earlier version of the package saved.
 - Half a million messages with constant eviction, a message of a million words, and a miner that's
   filled to its default limits (test/large.stet).

@@ -195,6 +195,11 @@ pub fn Miner.clusters(self) -> List<Cluster> {
   claim every cluster in result { identical(@cluster(cluster.template.cluster_id), cluster) }
   claim result.sum(cluster => cluster.count) + @evicted_messages == @messages_seen
 
+  // They're oldest first, so none is listed twice in place of another.
+  claim every i in 1..result.size {
+    result[i - 1].template.cluster_id < result[i].template.cluster_id
+  }
+
   @live.map((_, entry) => entry.cluster).sorted_by(cluster => cluster.template.cluster_id)
 }
 
