@@ -30,21 +30,26 @@ demo/main.stet prints the templates of the lines that it reads:
     stet build demo/main.stet -o tmp/demo
     tmp/demo < demo/sample.log
 
+Your first `stet release` takes a minute or two longer, since it proves some of this package's claims.
+
 ## Calls
 
 | Call | What it does |
 |-|-|
 | `Miner.new(settings)` | Makes an empty miner. The settings may be left out. |
 | `miner.add(message)` | Learns from a message. It returns its `template` and `parameters`, the `change` to the template (`created`, `widened` or `unchanged`), and any cluster that was `evicted` to make room. |
-| `template.fill(parameters)` | Returns the message, and needs no miner. It fails if the values or the whitespace don't fit the template. |
+| `template.fill(parameters)` | Returns the message, and needs no miner. It fails if there are too few or too many values, or spacing at a position that the template doesn't have. It can't tell another message's parameters from the right ones. |
 | `miner.clusters()`, `miner.cluster(id)` | Return the live clusters, oldest first, or one of them. Each has a `template` and a `count`. |
 | `miner.messages_seen`, `miner.evicted_messages`, `miner.evicted_clusters` | The totals so far. |
 
 A template never changes: widening a cluster makes a new one, with the same `cluster_id` and the next
 `version`. So to condense a stream, store the template whenever `change` isn't `unchanged`, and for
-each message store those two numbers and the parameters. The numbers only mean something for the
-miner that gave them. Templates and parameters can be saved as JSON or bytes, but a miner can't. A
-template's printed form is for people, since a message may have `<*>` as a word.
+each message store those two numbers and the parameters. Templates and parameters can be saved as
+JSON or bytes. A template's printed form is for people, since a message may have `<*>` as a word.
+
+**A miner can't be saved, and each new one starts its ids at 1.** If your store outlives the miner,
+or several miners share it, put a name for the run in each key. Otherwise a new template replaces an
+old one, and old messages come back with the wrong words.
 
 ## Settings
 
@@ -53,7 +58,7 @@ template's printed form is for people, since a message may have `<*>` as a word.
 | `threshold` | 0.4 | The least similarity, from 0 to 1, at which a message joins a cluster. |
 | `is_variable` | marks nothing | A named function that marks a word as always a slot, such as `drain.has_digit`. |
 | `max_clusters` | 10,000 | The most live clusters. |
-| `max_leaf_clusters` | 1,000 | The most clusters in one leaf of the tree, which a message is compared with one by one. |
+| `max_leaf_clusters` | 1,000 | The most clusters in one leaf of the tree. A message is compared with every cluster in up to 2^`leading_words` leaves. |
 | `leading_words` | 1 | How many words at the start of a message the tree is keyed on. |
 | `max_branches` | 100 | The most words that a node has a branch for, apart from its wildcard. |
 
@@ -126,8 +131,9 @@ The compiler also checks that `Miner.new` and `add` use no clock, random numbers
 - Reading a record that an earlier version of the package saved.
 - Half a million messages with constant eviction, a message of a million words, and a miner that's
   filled to its default limits (test/large.stet).
+- A new project that adds the package can be released (slow/importer.sh).
 
 A setting's range is checked at run time, as the `Settings` are built.
 
-On one core, the demo mines a million lines of 300 wordings in under half a second. A million lines
-of random words, which keep the miner full, take about 20 seconds and 40 MB.
+On one core, the demo mines a million lines of 300 wordings in about half a second. A million lines
+of up to 12 random words, which keep the miner full, take about a minute and under 40 MB.
