@@ -182,3 +182,24 @@ test "the largest settings cost nothing until they're used" {
 
   expect miner.ids(["a b", "a c", "a b"]) == [1, 2, 1]
 }
+
+test "messages of one length that have only marked words share a cluster" {
+  var miner = Miner.new(Settings { is_variable: has_digit })
+  expect miner.ids(["eth0:down err=5", "12.40 2027-01-06"]) == [1, 1]
+}
+
+test "a wildcard takes in a leading word that looks fixed, if it was there first" {
+  shop = "7ELEVEN CARD PAYMENT 3.00"
+  refund = "REFUND CARD PAYMENT 3.00"
+  var miner = Miner.new(Settings { is_variable: has_digit })
+  expect miner.ids([shop, refund]) == [1, 1]
+
+  miner = Miner.new(Settings { is_variable: has_digit })
+  expect miner.ids([refund, shop]) == [1, 2]
+}
+
+test "clusters that print the same aren't merged" {
+  var miner = Miner.new(Settings { is_variable: has_digit })
+  expect miner.ids(["paid 1 ann", "paid bo 2", "paid 3 cy", "paid di 4"]) == [1, 2, 1, 2]
+  expect miner.summary() == ["2: paid <*> <*>", "2: paid <*> <*>"]
+}

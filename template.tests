@@ -27,3 +27,8 @@ test "whitespace that has no place in the template is refused" {
 
 expect "{FillError.wrong_value_count(2, 1)}" == "the template has 2 slots, and got 1 value"
 expect "{FillError.misplaced_spacing(5)}" == "the template has no position 5 for whitespace"
+
+test "what a value or some spacing holds isn't checked" {
+  parameters = Parameters { values: ["", "b"], spacing: Map.of_pairs([(3, " far ")]) }
+  expect login().fill(parameters) == "user  from far b"
+}
