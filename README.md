@@ -38,6 +38,7 @@ Your first `stet release` takes a minute or two longer, since it proves some of 
 |-|-|
 | `Miner.new(settings)` | Makes an empty miner. The settings may be left out. |
 | `miner.add(message)` | Learns from a message. It returns its `template` and `parameters`, the `change` to the template (`created`, `widened` or `unchanged`), and any cluster that was `evicted` to make room. |
+| `miner.look_up(message)` | Changes nothing. It returns none if `add` would start a new cluster, and otherwise the `cluster` that the message would join, as it stands now. If that template would be unchanged, it also returns the message's `parameters`. |
 | `template.fill(parameters)` | Returns the message, and needs no miner. It fails if there are too few or too many values, or spacing at a position that the template doesn't have. It can't tell another message's parameters from the right ones. |
 | `miner.clusters()`, `miner.cluster(id)` | Return the live clusters, oldest first, or one of them. Each has a `template` and a `count`. |
 | `miner.messages_seen`, `miner.evicted_messages`, `miner.evicted_clusters` | The totals so far. |

@@ -65,6 +65,10 @@ pub type Change = created | widened | unchanged
 // `evicted` is the cluster that made way for a new one, with its last template and count.
 pub data Mined { template: Template, parameters: Parameters, change: Change, evicted: Cluster? }
 
+// The cluster that a message would join, as it stands now. There are only `parameters` if its
+// template fits the message without being widened.
+pub data Found { cluster: Cluster, parameters: Parameters? }
+
 // `latest_message` is the position in the stream of the cluster's latest message.
 type Entry { cluster: Cluster, leaf: NodeId, latest_message: Int }
 
@@ -183,6 +187,17 @@ pub fn Miner.add(edit self, message: Str) -> Mined uses nothing {
   Placed { template: chosen, change, evicted } = take placed
   parameters = template.parameters_of(parts, chosen.tokens.value)
   Mined { template: chosen, parameters, change, evicted }
+}
+
+// Returns the cluster that `add` would put a message in, or none if it would start a new one. The
+// miner learns nothing, and the cluster goes on waiting for a message.
+pub fn Miner.look_up(self, message: Str) -> Found? uses nothing {
+  parts = layout.split(message)
+  words = parts.words.map(text => Word { text, is_marked: @settings.is_variable(text) })
+  cluster = @live[try @closest(words)].cluster
+  tokens = cluster.template.tokens.value
+  if matching.fit(tokens, words).changes > 0 { return Found { cluster, parameters: none } }
+  Found { cluster, parameters: template.parameters_of(parts, tokens) }
 }
 
 // Returns a live cluster as it stands now.

@@ -203,3 +203,24 @@ test "clusters that print the same aren't merged" {
   expect miner.ids(["paid 1 ann", "paid bo 2", "paid 3 cy", "paid di 4"]) == [1, 2, 1, 2]
   expect miner.summary() == ["2: paid <*> <*>", "2: paid <*> <*>"]
 }
+
+test "a lookup has parameters only if the template would be unchanged" {
+  var miner = Miner.new(Settings { is_variable: has_digit })
+  template = miner.add("took 12 ms").template
+  cluster = Cluster { template, count: 1 }
+
+  found = miner.look_up("took  7 ms\n") else panic("it fits the template")
+  expect found.cluster == cluster
+  expect found.parameters is some(parameters) and template.fill(parameters) == "took  7 ms\n"
+
+  // An unmarked word in a marked slot makes a new version, though it prints the same.
+  expect miner.look_up(each("took 7 s", "took many ms")) == Found { cluster, parameters: none }
+  expect miner.look_up(each("disk is full", "took 7", "")) is none
+}
+
+test "a lookup doesn't keep a cluster from being evicted" {
+  var miner = Miner.new(Settings { max_clusters: 2 })
+  expect miner.ids(["a x", "b x"]) == [1, 2]
+  expect miner.look_up("a x")?.cluster == miner.cluster(1)
+  expect miner.add("c x").evicted?.template.cluster_id == 1 and miner.messages_seen == 3
+}

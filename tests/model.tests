@@ -191,6 +191,21 @@ test "a repeated message makes no new cluster while its last one lives" (
   }
 }
 
+test "a lookup agrees with adding" (options: Options, seed: u64, max_words: Small) {
+  var miner = Miner.new(options.settings())
+  for message in stream(seed, max_words) {
+    found = miner.look_up(message)
+    clusters = miner.clusters()
+    mined = miner.add(message)
+    expect found?.cluster
+      == clusters
+        .filter(cluster => cluster.template.cluster_id == mined.template.cluster_id)
+        .first()
+    expect (found is none) == (mined.change == :created)
+    expect found?.parameters == if mined.change == :unchanged { mined.parameters } else { none }
+  }
+}
+
 fn mine(options: Options, messages: [Text]) -> List<Mined> {
   var miner = Miner.new(options.settings())
   messages.map(message => miner.add(message))
