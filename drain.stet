@@ -5,12 +5,13 @@ pub module
 must only panic explicitly
 must terminate
 
-part proofs/drain
+part saving, proofs/drain
 
 import ./counter { increment }
 import ./layout
 import ./matching { Word }
 import ./recency { Recency }
+import ./save { Save, SavedCluster }
 import ./template
 import ./tree { NodeId, NodePath, Tree }
 

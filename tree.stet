@@ -120,6 +120,28 @@ pub fn Tree.grow_leaf(edit self, words: [Word]) -> NodeId {
   id
 }
 
+// Returns the keys on the way down to a node, with none for a wildcard.
+pub fn Tree.keys_to(self, node: NodeId) -> List<Text?> {
+  proved require @has_node(node)
+
+  var keys = List<Text?>(), id = node
+  for _ in 0..@leading_words {
+    match @nodes[id].link {
+      :root(_) => break
+      :branch(parent, word) => {
+        keys.push(word)
+        id = parent
+      }
+      :wildcard(parent) => {
+        keys.push(none)
+        id = parent
+      }
+    }
+  }
+
+  keys.reversed()
+}
+
 pub fn Tree.cluster_ids(self, leaf: NodeId) -> [Int] {
   proved require @has_node(leaf)
   claim result == @ids_in(leaf)

@@ -54,3 +54,10 @@ test "pruning removes just the nodes that lead to no cluster" {
   tree.prune(first)
   expect tree.nodes.size == 0 and tree.roots.is_empty()
 }
+
+test "a leaf's keys are the words on the way to it, with none for a wildcard" {
+  var tree = Tree.new(leading_words: 3, max_branches: 9, max_leaf_clusters: 9)
+  leaves = ["a 7 c d", "a b", ""].map(message => tree.put(message, 1))
+  expect tree.keys_to(leaves[0]) == ["a", none, "c"] and tree.keys_to(leaves[1]) == ["a", "b"]
+  expect tree.keys_to(leaves[2]).is_empty()
+}

@@ -216,6 +216,16 @@ test "a replay gives the same results" (options: Options, seed: u64, max_words: 
   expect mine(options, messages) == mine(options, messages)
 }
 
+test "a replay gives the same save" (options: Options, seed: u64, max_words: Small) {
+  var miner = Miner.new(options.settings()), replay = Miner.new(options.settings())
+  for message in stream(seed, max_words) {
+    _ = miner.add(message)
+    _ = replay.add(message)
+  }
+
+  expect miner.save_json() == replay.save_json() and miner.save_bytes() == replay.save_bytes()
+}
+
 test "any texts come back exactly" (options: Options, messages: List<Text>) {
   expect mine(options, messages).map(mined => mined.template.fill(mined.parameters)) == messages
 }
