@@ -53,6 +53,11 @@ pub fn join(words: [Str], spacing: Spacing) -> Text {
   message
 }
 
+// Whether `split` could return this as one word.
+pub fn is_word(text: Str) -> Bool {
+  not text.is_empty() and not text.bytes.any(byte => byte.is_space())
+}
+
 fn usual_gap_before(position: Int) -> Str {
   if position == 0 { "" } else { " " }
 }

@@ -1,7 +1,8 @@
-// What's saved of a miner, and how that's written and read as JSON or as bytes.
+// What's saved of a miner, in JSON or in bytes, and the checks that it has to pass to be loaded.
 
 import bytes { Bytes }
 import json { Json }
+import ./layout
 import ./template { Template }
 import ./tree { Limit }
 
@@ -25,13 +26,29 @@ Save is Json { is_saved = true }
 Save is Bytes
 
 // Why a miner couldn't be loaded.
-pub type LoadError = cut_short | not_a_save(reason: Text)
+pub type LoadError =
+  | cut_short
+  | not_a_save(reason: Text)
+  | wrong_counts
+  | repeated_id(Int)
+  | unissued_id(Int)
+  | wrong_next_id(Int)
+  | not_a_word(Text)
+  | wrong_version(cluster_id: Int)
+  | misfiled(cluster_id: Int)
 
 LoadError is Shown {
   fn text(self) -> Text {
     match self {
       :cut_short => "the save is cut short"
       :not_a_save(reason) => "this isn't a saved miner: {reason}"
+      :wrong_counts => "the save's counts don't add up"
+      :repeated_id(id) => "the save has two clusters with the id {id}"
+      :unissued_id(id) => "the save has a cluster with the id {id}, which it hasn't issued yet"
+      :wrong_next_id(id) => "the save's next id, {id}, doesn't follow its live and evicted clusters"
+      :not_a_word(word) => "the save's fixed word \"{word}\" is empty or has whitespace in it"
+      :wrong_version(id) => "the version of cluster {id} doesn't fit its count and its slots"
+      :misfiled(id) => "the keys that cluster {id} is filed under don't fit its template"
     }
   }
 }
@@ -71,4 +88,59 @@ pub fn Save.from_bytes(saved: [u8]) -> Save fails LoadError {
   if u64(body.size) < rest.load_le64(0) { fail :cut_short }
   if u64(body.size) > rest.load_le64(0) { fail :not_a_save("there's more after its end") }
   bytes.try_decode<Save>(body) else fail :not_a_save("its contents can't be read")
+}
+
+// Fails if the save describes a miner that breaks a rule. The limit on branches is left to the
+// tree, as it's grown again.
+pub fn Save.check(self) fails LoadError {
+  var ids = Set<Int>()
+  for cluster in @clusters {
+    id = cluster.template.cluster_id
+    if not 1 <= id < @next_id { fail :unissued_id(id) }
+    if ids.has(id) { fail :repeated_id(id) }
+    ids.add(id)
+  }
+
+  if not @counts_add_up() { fail :wrong_counts }
+
+  // Each id went to a cluster that's now live or evicted. With a lower next id, an evicted one's
+  // would be issued again.
+  if @clusters.size + @evicted_clusters != @next_id.checked_sub(1) { fail :wrong_next_id(@next_id) }
+  for cluster in @clusters { cluster.check(@leading_words) }
+}
+
+// Whether every message is in one cluster, live or evicted, and every cluster has a message.
+fn Save.counts_add_up(self) -> Bool {
+  if not 0 <= @evicted_clusters <= @evicted_messages <= @messages_seen { return false }
+  if @evicted_clusters == 0 and @evicted_messages > 0 { return false }
+
+  // This counts down, since a sum could overflow.
+  var left = @messages_seen - @evicted_messages
+  for cluster in @clusters {
+    if not 1 <= cluster.count <= left { return false }
+    left -= cluster.count
+  }
+
+  left == 0
+}
+
+fn SavedCluster.check(self, leading_words: Size) fails LoadError {
+  id = @template.cluster_id
+  tokens = @template.tokens.value
+  for token in tokens {
+    if token is :word(word) and not layout.is_word(word) { fail :not_a_word(word) }
+  }
+
+  // Only a widening makes learned slots, and each one takes a message and makes at least one.
+  learned = tokens.count(token => token is :slot(:learned))
+  if not min(learned, 1) + 1 <= @template.version <= min(learned + 1, @count) {
+    fail :wrong_version(id)
+  }
+
+  // Only messages with a branch's word go down it, so that word never becomes a slot.
+  if @keys.size != min(leading_words, tokens.size) { fail :misfiled(id) }
+  for position, key in @keys {
+    text = key else continue
+    if tokens[position] != :word(text) or tree.has_digit(text) { fail :misfiled(id) }
+  }
 }

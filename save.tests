@@ -68,3 +68,93 @@ test "an error in JSON says where it is" {
 
   panic("it should have been refused")
 }
+
+test "a sound save passes its check" { sample().check() }
+
+test "counts that don't add up are refused" {
+  var save = sample()
+  wrong = each(Int.min_value(), -1, 0, 1, 7, Int.max_value())
+  match each(0..3) {
+    0 => save.messages_seen = wrong
+    1 => save.evicted_messages = wrong
+    else => save.clusters[0].count = wrong
+  }
+
+  expect save.check() fails :wrong_counts
+}
+
+test "a cluster with no messages is refused, even if the total is right" {
+  var save = sample()
+  count = each(-1, 0)
+  save.clusters[2].count = count
+  save.clusters[1].count = 3 - count
+  expect save.check() fails :wrong_counts
+}
+
+test "counts whose sum would wrap around to the total are refused" {
+  var save = sample()
+  save.clusters[0].count = Int.max_value()
+  save.clusters[1].count = Int.max_value()
+  save.clusters[2].count = 8
+  expect save.check() fails :wrong_counts
+}
+
+test "evicted clusters and evicted messages have to agree" {
+  evicted_clusters = each(Int.min_value(), -1, 0, 4, Int.max_value())
+  expect Save { ..sample(), evicted_clusters }.check() fails :wrong_counts
+}
+
+test "one id twice is refused" {
+  var save = sample()
+  save.clusters[2].template.cluster_id = 4
+  expect save.check() fails LoadError.repeated_id(4)
+}
+
+test "an id that the miner hasn't issued is refused" {
+  var save = sample()
+  id = each(Int.min_value(), 0, 6, Int.max_value())
+  save.clusters[1].template.cluster_id = id
+  expect save.check() fails LoadError.unissued_id(id)
+}
+
+// The id 5 went to a cluster that has been evicted.
+expect Save { ..sample(), next_id: each(5, 7, Int.max_value()) }.check() fails :wrong_next_id(_)
+
+test "a fixed word that no message could have is refused" {
+  var save = sample()
+  word: Text = each("", " ", "A M", "A\tM", "A\n", "\rM", "A\u{c}M")
+  save.clusters[1].template.tokens = Frozen.of([:slot(:marked), :word("up"), :word(word)])
+  expect save.check() fails LoadError.not_a_word(word)
+}
+
+test "a version that the cluster can't have reached is refused" {
+  var save = sample()
+  (index, version) =
+    each((0, 1), (0, 4), (0, Int.max_value()), (1, 0), (1, 2), (1, Int.min_value()))
+  save.clusters[index].template.version = version
+  id = save.clusters[index].template.cluster_id
+  expect save.check() fails LoadError.wrong_version(id)
+}
+
+test "a cluster can't have more versions than messages" {
+  var save = sample()
+  save.clusters[0].template.version = 3
+  save.check()
+
+  save.clusters[0].count = 2
+  save.messages_seen = 8
+  expect save.check() fails LoadError.wrong_version(4)
+}
+
+test "keys that don't fit the template are refused" {
+  var save = sample()
+  keys: List<List<Text?>> = [[], ["café"], ["café", none, none], ["tea", none], ["café", "x"]]
+  save.clusters[0].keys = each(keys)
+  expect save.check() fails LoadError.misfiled(4)
+}
+
+test "a word with a digit can't have a branch" {
+  var save = sample()
+  save.clusters[2] = cluster(2, 1, 1, [:word("b7")], ["b7"])
+  expect save.check() fails LoadError.misfiled(2)
+}
