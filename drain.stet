@@ -20,6 +20,7 @@ pub type Token = template.Token
 pub type Origin = template.Origin
 pub type Parameters = template.Parameters
 pub type FillError = template.FillError
+pub type LoadError = save.LoadError
 pub type Limit = tree.Limit
 
 pub type Similarity = F64 where 0.0 <= it <= 1.0
@@ -70,7 +71,8 @@ pub data Mined { template: Template, parameters: Parameters, change: Change, evi
 // template fits the message without being widened.
 pub data Found { cluster: Cluster, parameters: Parameters? }
 
-// `latest_message` is the position in the stream of the cluster's latest message.
+// `latest_message` is the position in the stream of the cluster's latest message. Only their order
+// matters, so a load numbers them again from 1.
 type Entry { cluster: Cluster, leaf: NodeId, latest_message: Int }
 
 pub type Miner {

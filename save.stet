@@ -36,6 +36,10 @@ pub type LoadError =
   | not_a_word(Text)
   | wrong_version(cluster_id: Int)
   | misfiled(cluster_id: Int)
+  | too_many_branches
+  | different_leading_words(saved: Int)
+  | different_max_branches(saved: Int)
+  | marked_word(Text)
 
 LoadError is Shown {
   fn text(self) -> Text {
@@ -49,6 +53,10 @@ LoadError is Shown {
       :not_a_word(word) => "the save's fixed word \"{word}\" is empty or has whitespace in it"
       :wrong_version(id) => "the version of cluster {id} doesn't fit its count and its slots"
       :misfiled(id) => "the keys that cluster {id} is filed under don't fit its template"
+      :too_many_branches => "a node of the save's tree has more branches than its limit"
+      :different_leading_words(saved) => "leading_words has to be {saved}, as it was in the save"
+      :different_max_branches(saved) => "max_branches has to be {saved}, as it was in the save"
+      :marked_word(word) => "is_variable marks \"{word}\", which is a saved template's fixed word"
     }
   }
 }

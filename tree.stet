@@ -120,6 +120,16 @@ pub fn Tree.grow_leaf(edit self, words: [Word]) -> NodeId {
   id
 }
 
+// Returns the node that has these keys, and adds any that are missing on the way to it. It returns
+// none if a word finds no room for its branch.
+pub fn Tree.regrow(edit self, word_count: Int, keys: [Text?]) -> NodeId? {
+  proved require keys.size <= @leading_words
+
+  var id = @grow_root(word_count)
+  for key in keys { id = try @regrow_child(id, key) }
+  id
+}
+
 // Returns the keys on the way down to a node, with none for a wildcard.
 pub fn Tree.keys_to(self, node: NodeId) -> List<Text?> {
   proved require @has_node(node)
@@ -141,6 +151,8 @@ pub fn Tree.keys_to(self, node: NodeId) -> List<Text?> {
 
   keys.reversed()
 }
+
+pub fn Tree.has_node(self, id: NodeId) -> Bool { @nodes.has(id) }
 
 pub fn Tree.cluster_ids(self, leaf: NodeId) -> [Int] {
   proved require @has_node(leaf)
@@ -221,6 +233,15 @@ fn Tree.grow_child(edit self, parent: NodeId, word: Word) -> NodeId {
   @nodes[parent].wildcard else @add_node(:wildcard(parent))
 }
 
+fn Tree.regrow_child(edit self, parent: NodeId, key: Text?) -> NodeId? {
+  proved require @path_of(parent) is some(path) and path.keys.size < @leading_words
+
+  word = key else return @nodes[parent].wildcard else @add_node(:wildcard(parent))
+  if @nodes[parent].branches.get(word) is some(child) { return child }
+  if @nodes[parent].branches.size >= @max_branches { return none }
+  @add_node(:branch(parent, word))
+}
+
 // Hangs a new node in a place that's free.
 fn Tree.add_node(edit self, take link: Link) -> NodeId {
   proved require @child_at(link) is none
@@ -266,8 +287,6 @@ fn Tree.remove_node(edit self, id: NodeId) -> NodeId? {
     }
   }
 }
-
-pub spec fn Tree.has_node(self, id: NodeId) -> Bool { @nodes.has(id) }
 
 pub spec fn Tree.path_of(self, id: NodeId) -> NodePath? { (try @nodes.get(id)).path }
 
