@@ -1,7 +1,7 @@
 // Compares the miner with a slow, plain version that has no tree and shares none of its code, and
 // checks the package's promises after every message.
 
-import drain { Change, Mined, Miner, Settings }
+import drain { Change, Loaded, Mined, Miner, Settings }
 import random
 
 // In the model, a learned slot is written * and a marked one #. No message has those as words.
@@ -11,7 +11,7 @@ type Group { id: Int, version: Int, count: Int, tokens: List<Text>, path: List<T
 type Outcome { group: Group, change: Change, evicted: Group? }
 
 // The groups are in the order of their latest messages.
-type Model { options: Options, groups: List<Group> = [], created: Int = 0 }
+type Model { options: Options, marks: Marks = :dollars, groups: List<Group> = [], created: Int = 0 }
 
 type Small = Int where 1 <= it <= 6
 type Depth = Int where 0 <= it <= 3
@@ -25,12 +25,17 @@ type Options {
   leading_words: Depth,
 }
 
-fn is_marked(word: Str) -> Bool { word.starts_with("$") }
+// Which words are marked. Only a load can change that.
+type Marks = nothing | dollars | dollars_and_accents
 
-fn Options.settings(self) -> Settings {
+fn is_marked(word: Str, marks: Marks) -> Bool {
+  marks != :nothing and word.starts_with("$") or marks == :dollars_and_accents and word == "é"
+}
+
+fn Options.settings(self, marks: Marks = :dollars) -> Settings {
   Settings {
     threshold: F64(@tenths) / 10.0,
-    is_variable: is_marked,
+    is_variable: is_marked(_, marks),
     max_clusters: @max_clusters,
     max_leaf_clusters: @max_leaf_clusters,
     max_branches: @max_branches,
@@ -59,7 +64,8 @@ fn Group.is_candidate(self, words: [Text]) -> Bool {
 }
 
 fn Model.add(edit self, message: Str) -> Outcome {
-  words: List<Text> = message.words().map(word => if is_marked(word) { "#" } else { "{word}" })
+  words: List<Text> =
+    message.words().map(word => if is_marked(word, @marks) { "#" } else { "{word}" })
   adequate = @groups.filter(group => {
     group.is_candidate(words) and group.similarity(words) >= 6 * @options.tenths
   })
@@ -83,7 +89,12 @@ fn Model.create(edit self, words: [Text]) -> Outcome {
   for i, word in words.first_items(@options.leading_words) {
     keys = Set.of(below.map(group => group.path[i]).filter(key => key != "*"))
     has_room = keys.has(word) or keys.size < @options.max_branches
-    key: Text = if word == "#" or word.has('7') or not has_room { "*" } else { word }
+    key: Text = if word == "#" or word.has('7') or word.has('1') or not has_room {
+      "*"
+    } else {
+      word
+    }
+
     below.retain(group => group.path[i] == key)
     path.push(key)
   }
@@ -100,6 +111,21 @@ fn Model.create(edit self, words: [Text]) -> Outcome {
   group = Group { id: @created, version: 1, count: 1, tokens: copy words, path }
   @groups.push(group)
   Outcome { group, change: :created, evicted }
+}
+
+// Takes new settings as a load does, and returns the groups that are evicted.
+fn Model.load(edit self, options: Options, marks: Marks) -> List<Group> {
+  @options = options
+  @marks = marks
+  before = copy @groups
+  for group in before {
+    leaf =
+      @groups.filter(other => other.tokens.size == group.tokens.size and other.path == group.path)
+    if leaf.size > options.max_leaf_clusters { @groups.retain(other => other.id != leaf[0].id) }
+  }
+
+  while @groups.size > options.max_clusters { _ = @groups.remove(0) }
+  before.filter(group => not @groups.has(group))
 }
 
 fn Group.text(self) -> Text { "{@id} v{@version} x{@count}: {@tokens.join(" ")}" }
@@ -135,15 +161,76 @@ fn stream(seed: u64, max_words: Small) -> List<Text> {
 
 test "the miner agrees with the model" (options: Options, seed: u64, max_words: Small) {
   var miner = Miner.new(options.settings()), model = Model { options }
-  for message in stream(seed, max_words) {
-    mined = miner.add(message)
-    expected = model.add(message)
-    cluster = miner.cluster(mined.template.cluster_id) else panic("its cluster should be live")
-    expect text_of(cluster) == expected.group.text() and cluster.template == mined.template
-    expect mined.change == expected.change
-    expect mined.evicted.map(text_of) == expected.evicted.map(group => group.text())
-    expect miner.clusters().map(text_of)
-      == model.groups.sorted_by(group => group.id).map(group => group.text())
+  for message in stream(seed, max_words) { add_to_both(edit miner, edit model, message) }
+}
+
+fn add_to_both(edit miner: Miner, edit model: Model, message: Str) {
+  mined = miner.add(message)
+  expected = model.add(message)
+  cluster = miner.cluster(mined.template.cluster_id) else panic("its cluster should be live")
+  expect text_of(cluster) == expected.group.text() and cluster.template == mined.template
+  expect mined.change == expected.change
+  expect mined.evicted.map(text_of) == expected.evicted.map(group => group.text())
+  expect miner.clusters().map(text_of)
+    == model.groups.sorted_by(group => group.id).map(group => group.text())
+}
+
+fn reloaded(miner: Miner, is_json: Bool, settings: Settings) -> Loaded {
+  if is_json { return Miner.load_json(miner.save_json(), settings) }
+  Miner.load_bytes(miner.save_bytes(), settings)
+}
+
+test "the miner agrees with the model through loads with other settings" (
+  options: Options,
+  seed: u64,
+  max_words: Small,
+) {
+  var miner = Miner.new(options.settings()), model = Model { options }, rng = random.new(seed +% 1)
+  for index, message in stream(seed, max_words) {
+    add_to_both(edit miner, edit model, message)
+    if rng.below(8) > 0 { continue }
+
+    marks = Marks.all[rng.below(3)]
+    next = Options {
+      ..options,
+      tenths: rng.below(11),
+      max_clusters: 1 + rng.below(6),
+      max_leaf_clusters: 1 + rng.below(6),
+    }
+
+    marked = model.groups.flat_map(group => group.tokens.filter(word => is_marked(word, marks)))
+    loaded = reloaded(miner, index % 2 == 0, next.settings(marks)) catch e {
+      expect e is :marked_word(word) and marked.has(word)
+      continue
+    }
+
+    expect marked.is_empty()
+    expect loaded.evicted.map(text_of) == model.load(next, marks).map(group => group.text())
+    miner = loaded.miner
+    expect miner.messages_seen == index + 1
+    expect miner.evicted_clusters == model.created - model.groups.size
+    expect miner.evicted_messages == index + 1 - model.groups.sum(group => group.count)
+  }
+}
+
+// A restart after every message would hide a fault that only shows a few messages later.
+test "saving and loading changes no later answer" (
+  options: Options,
+  seed: u64,
+  max_words: Small,
+  gap: Small,
+) {
+  var steady = Miner.new(options.settings()), restarted = Miner.new(options.settings())
+  for index, message in stream(seed, max_words) {
+    if index % (gap * gap) == 0 {
+      loaded = reloaded(restarted, index / (gap * gap) % 2 == 0, options.settings())
+      expect loaded.evicted.is_empty()
+      restarted = loaded.miner
+    }
+
+    expect restarted.look_up(message) == steady.look_up(message)
+    expect restarted.add(message) == steady.add(message)
+    expect restarted.save_bytes() == steady.save_bytes()
   }
 }
 
