@@ -30,6 +30,7 @@ pub type LoadError =
   | cut_short
   | not_a_save(reason: Text)
   | wrong_counts
+  | full_counter
   | repeated_id(Int)
   | unissued_id(Int)
   | wrong_next_id(Int)
@@ -47,6 +48,7 @@ LoadError is Shown {
       :cut_short => "the save is cut short"
       :not_a_save(reason) => "this isn't a saved miner: {reason}"
       :wrong_counts => "the save's counts don't add up"
+      :full_counter => "the save has no room to count another message"
       :repeated_id(id) => "the save has two clusters with the id {id}"
       :unissued_id(id) => "the save has a cluster with the id {id}, which it hasn't issued yet"
       :wrong_next_id(id) => "the save's next id, {id}, doesn't follow its live and evicted clusters"

@@ -45,6 +45,9 @@ fn Miner.to_save(self) -> Save {
 
 fn load(saved: Save, take settings: Settings) -> Loaded fails LoadError {
   saved.check()
+
+  // Only an edit gets a counter this far, and `add` would panic on it.
+  if max(saved.messages_seen, saved.next_id) == Int.max_value() { fail :full_counter }
   check_settings(saved, settings)
   var tree = Tree.new(settings.leading_words, settings.max_branches, settings.max_leaf_clusters)
   var live = Map<Int, Entry>(), evicted = List<Cluster>(), leaves = List<NodeId>()

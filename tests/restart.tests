@@ -1,6 +1,9 @@
 // Keeps a miner between runs, as a program that imports the package would.
 
+import bytes
+import codec
 import drain { Cluster, LoadError, Loaded, Miner, Settings }
+import json
 
 type Format = json | bytes
 
@@ -55,8 +58,23 @@ const bank_json: Text = `{"leading_words":1,"max_branches":100,"messages_seen":3
   + `{"template":{"cluster_id":1,"version":2,"tokens":[{"word":"CARD"},{"word":"PAYMENT"},`
   + `{"word":"TO"},{"slot":"learned"},{"slot":"marked"}]},"count":2,"keys":["CARD"]}]}`
 
+const bank_hex: Text = "647261696e206d696e65720a7f000000000000008742330b3cd93db5687b97c5dab0e80003"
+  + "a20341c345e487f183b838afaee6e863c165834341544dc165834a5749544844524157414cc1e437c0598202010161"
+  + "4341544d83b838afaee6e865c165834443415244c16583475041594d454e54c1658342544fc1e437c0d1c8c1e437c0"
+  + "59820102026144434152440301186400"
+
+fn from_hex(hex: Str) -> List<u8> { codec.from_hex(hex) else panic("it's written in hex") }
+
 test "a save has the totals, and the clusters with the longest waiting first" {
   expect bank().save_json() == bank_json
+  expect bank().save_bytes() == from_hex(bank_hex)
+}
+
+// A round trip would still pass if a format changed, and left callers' old saves unreadable.
+test "a save that an earlier version wrote still loads" {
+  loaded =
+    each(Miner.load_json(bank_json, digits()), Miner.load_bytes(from_hex(bank_hex), digits()))
+  expect loaded.miner.clusters() == bank().clusters() and loaded.miner.messages_seen == 3
 }
 
 test "a save grows with the live clusters, and not with the messages seen" {
@@ -178,4 +196,86 @@ test "lookups in a loaded miner leave its save as it was" {
   expect miner.look_up("CARD REFUND TO ALDI 7.15") == drain.Found { ..found, parameters: none }
   expect miner.look_up("PAID IN 500.00") is none
   expect save(miner, format) == before
+}
+
+test "a save that's empty or cut short is refused" {
+  format = each(Format.all)
+  saved = save(bank(), format)
+  for size in 0..saved.size {
+    expect refusal(saved[..size], format, digits()) == "the save is cut short"
+  }
+}
+
+test "a saved template isn't a saved miner" {
+  template = bank().clusters()[0].template
+  expect Miner.load_json(json.encode(template), digits()) fails :not_a_save(_)
+  expect Miner.load_bytes(bytes.encode(template), digits()) fails :not_a_save(_)
+}
+
+// What the caller is told of the bank's save in each format, once it has been edited.
+fn refusals(in_json: (Str, Str), in_hex: (Str, Str)) -> List<Text?> {
+  [
+    refusal(bank_json.replace(in_json.0, in_json.1), :json, digits()),
+    refusal(from_hex(bank_hex.replace(in_hex.0, in_hex.1)), :bytes, digits()),
+  ]
+}
+
+test "a save that was edited to break a rule is refused, and the error says which" {
+  // In bytes, a cluster's id, version and count come just before its list of keys.
+  expect refusals((`"count":2`, `"count":7`), ("01020261", "01020761"))
+    .all(told => told == "the save's counts don't add up")
+  expect refusals((`"cluster_id":2`, `"cluster_id":1`), ("02010161", "01010161"))
+    .all(told => told == "the save has two clusters with the id 1")
+  expect refusals((`"cluster_id":2`, `"cluster_id":3`), ("02010161", "03010161"))
+    .all(told => told == "the save has a cluster with the id 3, which it hasn't issued yet")
+  expect refusals(("ATM", "A M"), ("41544d", "41204d"))
+    .all(told => told == `the save's fixed word "A M" is empty or has whitespace in it`)
+}
+
+test "a save with too many branches is refused, even if the load would evict their clusters" {
+  saved = trained(Settings {}, ["a x", "b x", "c x"]).save_json()
+  edited = saved.replace(`"max_branches":100`, `"max_branches":2`)
+  settings = Settings { max_branches: 2, max_clusters: each(1, 3) }
+  expect Miner.load_json(edited, settings) fails :too_many_branches
+}
+
+test "a save that couldn't count another message is refused" {
+  most = Int.max_value()
+  edited = bank_json
+    .replace(`"messages_seen":3`, "\"messages_seen\":{most}")
+    .replace(`"count":2`, "\"count\":{most - 1}")
+  expect Miner.load_json(edited, digits()) fails :full_counter
+}
+
+test "whatever loads after a byte has changed keeps the rules" {
+  format = each(Format.all)
+  settings = Settings { ..digits(), leading_words: 2, max_branches: 2, max_clusters: 3 }
+  messages = ["a b c", "a b d", "x7 b", "", "a c 1", "a d 2", "a b c"]
+  saved = save(trained(settings, messages), format)
+  replacements: List<u8> = [0, 1, 2, 3, 4, ' ', 0xe0, '0', '1', '2', '3', '4', '9', '-', 'b']
+  for position in 0..saved.size {
+    for byte in replacements {
+      var damaged = copy saved
+      damaged[position] = byte
+      loaded = load(damaged, format, Settings { ..settings, max_clusters: 2 }) catch _ { continue }
+      expect_rules_kept(loaded, messages)
+    }
+  }
+}
+
+fn expect_rules_kept(take loaded: Loaded, messages: [Str]) {
+  var miner = loaded.miner
+  var ids = Set.of((miner.clusters() + loaded.evicted).map(cluster => cluster.template.cluster_id))
+  for message in messages {
+    mined = miner.add(message)
+    expect mined.template.fill(mined.parameters) == message
+    expect ids.has(mined.template.cluster_id) == (mined.change != :created)
+    ids.add(mined.template.cluster_id)
+
+    live = miner.clusters()
+    expect live.size <= miner.settings.max_clusters
+    expect live.sum(cluster => cluster.count) + miner.evicted_messages == miner.messages_seen
+  }
+
+  _ = restarted(miner, :bytes, miner.settings)
 }
