@@ -1,12 +1,13 @@
 // Runs the miner at sizes that the generated tests don't reach.
 
-import drain { Miner, Settings }
+import drain { Loaded, Miner, Settings }
 import random
 
 fn main() {
   long_stream()
   long_message()
   default_limits()
+  full_save()
 }
 
 // Half of the messages have one of 50 wordings. The rest are noise, which keeps forcing evictions.
@@ -51,6 +52,13 @@ fn long_message() {
   }
 
   if miner.evicted_messages != 2 { panic("the long messages should have shared a cluster") }
+
+  // This save has a key for each of the million levels.
+  _ = miner.add(start)
+  for is_json in [true, false] {
+    loaded = reloaded(miner, is_json, miner.settings).miner
+    if loaded.look_up(start)?.cluster != miner.clusters()[0] { panic("the long cluster was lost") }
+  }
 }
 
 // Fills a miner that has the default settings, first in one leaf and then as a whole.
@@ -66,4 +74,28 @@ fn default_limits() {
 
   if miner.clusters().size != 10_000 { panic("a miner should hold 10,000 clusters") }
   if miner.evicted_clusters != 1_001 { panic("each of the first clusters should have gone") }
+}
+
+// 10,000 clusters of ten words have a second to be saved and loaded, with any limits.
+fn full_save() {
+  settings = Settings { threshold: 1.0, max_leaf_clusters: 10_000 }
+  var miner = Miner.new(settings)
+  for index in 0..10_000 { _ = miner.add("word{index} ".repeat(10)) }
+
+  for is_json in [true, false] {
+    for max_leaf_clusters in [10_000, 5_000, 1] {
+      started = Clock.monotonic()
+      loaded = reloaded(miner, is_json, Settings { ..settings, max_leaf_clusters })
+      if Clock.monotonic() - started > 1s { panic("saving and loading took over a second") }
+
+      // Each first word has a digit, so they're all in one leaf.
+      if loaded.miner.clusters().size != max_leaf_clusters { panic("the leaf should be full") }
+      if loaded.evicted + loaded.miner.clusters() != miner.clusters() { panic("a cluster changed") }
+    }
+  }
+}
+
+fn reloaded(miner: Miner, is_json: Bool, settings: Settings) -> Loaded {
+  if is_json { return Miner.load_json(miner.save_json(), settings) }
+  Miner.load_bytes(miner.save_bytes(), settings)
 }
