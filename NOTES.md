@@ -30,3 +30,5 @@
 - Loading with a lower limit on clusters evicts: first from each leaf that's over its limit, and then from the whole miner, always those that have waited longest. Loading returns them, longest waiting first, and they count as evicted.
 - Loading is refused with a different `leading_words` or `max_branches`, or with an `is_variable` that marks a fixed word of any saved template, even one that the load would evict. Other new settings apply to later messages.
 - A lookup gives the cluster that the message would join, as it stands now, and gives parameters only if the template would be unchanged.
+- Besides wrong counts, ids and words, a save is refused for a version that doesn't fit the cluster's count and learned slots, keys that don't fit its template, too many branches, or a next id that doesn't follow the live and evicted clusters.
+- A save whose count of messages or next id is the largest Int is refused, since `add` panics when a counter overflows. One that was edited to be just short of that still loads.

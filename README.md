@@ -10,7 +10,8 @@ Add it with `stet add PATH/TO/drain text/drain`, and then:
 import text/drain { Miner, Settings }
 
 fn main() {
-  var miner = Miner.new(Settings { threshold: 0.5, is_variable: drain.has_digit })
+  settings = Settings { threshold: 0.5, is_variable: drain.has_digit }
+  var miner = Miner.new(settings)
   _ = miner.add("CARD PAYMENT TO TESCO 12.40")
   _ = miner.add("ATM WITHDRAWAL 50.00")
   mined = miner.add("CARD PAYMENT TO ALDI   7.15")
@@ -19,9 +20,20 @@ fn main() {
   Console.print(mined.parameters.values.join(", "))     // ALDI, 7.15
   Console.print(mined.template.fill(mined.parameters))  // CARD PAYMENT TO ALDI   7.15
 
+  // Store this where you like. A later run loads it, and carries on with the same ids.
+  saved = miner.save_json()
+  var later = Miner.load_json(saved, settings).miner
+  Console.print("{later.add("PAID IN 500.00").template.cluster_id}")  // 3
+
+  // A lookup teaches the miner nothing.
+  if later.look_up("ATM WITHDRAWAL 20.00") is some(found) {
+    Console.print("{found.cluster.template}")  // ATM WITHDRAWAL <*>
+  }
+
   // 2 CARD PAYMENT TO <*> <*>
   // 1 ATM WITHDRAWAL <*>
-  for cluster in miner.clusters() { Console.print("{cluster.count} {cluster.template}") }
+  // 1 PAID IN <*>
+  for cluster in later.clusters() { Console.print("{cluster.count} {cluster.template}") }
 }
 ```
 
@@ -42,15 +54,44 @@ Your first `stet release` takes a minute or two longer, since it proves some of 
 | `template.fill(parameters)` | Returns the message, and needs no miner. It fails if there are too few or too many values, or spacing at a position that the template doesn't have. It can't tell another message's parameters from the right ones. |
 | `miner.clusters()`, `miner.cluster(id)` | Return the live clusters, oldest first, or one of them. Each has a `template` and a `count`. |
 | `miner.messages_seen`, `miner.evicted_messages`, `miner.evicted_clusters` | The totals so far. |
+| `miner.save_json()`, `miner.save_bytes()` | Return a save for you to store, and change nothing. |
+| `Miner.load_json(saved, settings)`, `Miner.load_bytes(saved, settings)` | Return the `miner`, and the clusters that were `evicted` to fit its limits. They fail with a `LoadError` that says what's wrong. |
 
 A template never changes: widening a cluster makes a new one, with the same `cluster_id` and the next
 `version`. So to condense a stream, store the template whenever `change` isn't `unchanged`, and for
 each message store those two numbers and the parameters. Templates and parameters can be saved as
 JSON or bytes. A template's printed form is for people, since a message may have `<*>` as a word.
 
-**A miner can't be saved, and each new one starts its ids at 1.** If your store outlives the miner,
-or several miners share it, put a name for the run in each key. Otherwise a new template replaces an
-old one, and old messages come back with the wrong words.
+**Each `Miner.new` starts its ids at 1.** So if your store outlives a run, save the miner and load
+it. If several miners share a store, even two that were loaded from one save, put a name for the
+miner in each key. Otherwise a new template replaces an old one, and old messages come back with the
+wrong words.
+
+## Saving and loading
+
+A miner can be saved between any two messages. A save's size goes with the live clusters, and the
+same settings and stream always give the same save. It can't hold your marking function, so you give
+the settings to each load. With the same ones, the miner carries on as if it had never stopped.
+
+| If you load with | Then |
+|-|-|
+| Another `threshold`, or a higher limit on clusters | It applies to later messages. |
+| A lower `max_leaf_clusters` or `max_clusters` | Each leaf that's over its limit loses the clusters that have waited longest for a message, and then so does the whole miner. They're returned in `evicted`, longest waiting first, and count in the evicted totals. Their ids are never used again. |
+| Another `is_variable` | It's refused if it marks a fixed word of any saved template, and the error gives the word. Otherwise it applies to later messages. |
+| Another `leading_words` or `max_branches` | It's refused, and the error names the setting. |
+
+A save is also refused if it's cut short, isn't a save, or describes a miner that breaks a rule, such
+as one whose counts don't add up. It has no checksum, so an edit that leaves a sound miner isn't
+noticed.
+
+**After a crash,** your store may be newer than the last save. Load that save, and add again, in
+order, the messages that came after it, so that they get the same ids and versions. Do that before
+you add any new message. The loaded miner's `messages_seen` says how many the save already has, and
+`fill` gives you the rest from your store. For that to work:
+
+- Store every message and its template before you store a save that includes it.
+- Add them again with the settings that they were first added with. So when you change the settings,
+  store a new save straight after the load.
 
 ## Settings
 

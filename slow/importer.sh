@@ -23,8 +23,11 @@ diff - printed.txt <<'END'
 CARD PAYMENT TO <*> <*>
 ALDI, 7.15
 CARD PAYMENT TO ALDI   7.15
+3
+ATM WITHDRAWAL <*>
 2 CARD PAYMENT TO <*> <*>
 1 ATM WITHDRAWAL <*>
+1 PAID IN <*>
 END
 
 # These lines reach the package's guards and loops, and `prove deps` reaches all of its claims.

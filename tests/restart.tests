@@ -279,3 +279,19 @@ fn expect_rules_kept(take loaded: Loaded, messages: [Str]) {
 
   _ = restarted(miner, :bytes, miner.settings)
 }
+
+test "after a crash, the messages since the last save get the same ids and versions again" {
+  format = each(Format.all)
+  settings = Settings { ..digits(), max_clusters: 2 }
+  messages = ["paid ann 5", "disk full", "paid bo 7", "reboot", "disk full", "disk  gone"]
+  saved = save(trained(settings, messages[..each(0..=messages.size)]), format)
+  var crashed = Miner.new(settings)
+  store = messages.map(message => crashed.add(message))
+
+  var miner = load(saved, format, settings).miner
+  for mined in store[miner.messages_seen..] {
+    expect miner.add(mined.template.fill(mined.parameters)) == mined
+  }
+
+  expect save(miner, format) == save(crashed, format)
+}
