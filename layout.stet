@@ -55,11 +55,17 @@ pub fn join(words: [Str], spacing: Spacing) -> Text {
 
 // Whether `split` could return this as one word.
 pub fn is_word(text: Str) -> Bool {
+  claim result == is_one_word(text.bytes)
+
   not text.is_empty() and not text.bytes.any(byte => byte.is_space())
 }
 
 fn usual_gap_before(position: Int) -> Str {
   if position == 0 { "" } else { " " }
+}
+
+pub spec fn is_one_word(text: [u8]) -> Bool {
+  text.size > 0 and every byte in text { byte is not ' ' | '\t' | '\n' | '\r' | 12 }
 }
 
 // The text that some words and their spacing stand for.

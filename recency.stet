@@ -14,6 +14,23 @@ pub fn Recency.new(capacity: Int) -> Recency {
   Recency { order: Lru.new(max_entries: capacity, max_weight: 0) }
 }
 
+// Makes an order of the ids, with the last as the freshest.
+pub fn Recency.of(ids: [Int], capacity: Int) -> Recency {
+  proved require capacity >= 1 and ids.size <= capacity and ids.all_distinct(id => id)
+  claim result.size() == ids.size and result.capacity() == capacity
+  claim every id: Int { result.has(id) == ids.has(id) }
+
+  var recency = Recency.new(capacity)
+  for done, id in ids {
+    invariant recency.size() == done and recency.capacity() == capacity
+    invariant every other: Int { recency.has(other) == ids[..done].has(other) }
+
+    recency.add(id)
+  }
+
+  recency
+}
+
 pub fn Recency.is_full(self) -> Bool { @order.size() >= @order.max_entries }
 
 // Adds an id as the freshest.

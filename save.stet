@@ -3,7 +3,7 @@
 import bytes { Bytes }
 import json { Json }
 import ./layout
-import ./template { Template }
+import ./template { Template, Token }
 import ./tree { Limit }
 
 // `keys` has the leading words that the cluster is filed under, with none for a wildcard. They
@@ -103,8 +103,16 @@ pub fn Save.from_bytes(saved: [u8]) -> Save fails LoadError {
 // Fails if the save describes a miner that breaks a rule. The limit on branches is left to the
 // tree, as it's grown again.
 pub fn Save.check(self) fails LoadError {
+  claim succeeds == @is_sound()
+
   var ids = Set<Int>()
-  for cluster in @clusters {
+  for done, cluster in @clusters {
+    invariant every id: Int {
+      ids.has(id) == any i in 0..done { @clusters[i].template.cluster_id == id }
+    }
+
+    invariant @clusters[..done].all_distinct(each => each.template.cluster_id)
+
     id = cluster.template.cluster_id
     if not 1 <= id < @next_id { fail :unissued_id(id) }
     if ids.has(id) { fail :repeated_id(id) }
@@ -121,12 +129,17 @@ pub fn Save.check(self) fails LoadError {
 
 // Whether every message is in one cluster, live or evicted, and every cluster has a message.
 fn Save.counts_add_up(self) -> Bool {
+  claim result == @has_sound_counts()
+
   if not 0 <= @evicted_clusters <= @evicted_messages <= @messages_seen { return false }
   if @evicted_clusters == 0 and @evicted_messages > 0 { return false }
 
   // This counts down, since a sum could overflow.
   var left = @messages_seen - @evicted_messages
-  for cluster in @clusters {
+  for done, cluster in @clusters {
+    invariant left >= 0
+    invariant left + @clusters[..done].sum(each => each.count) + @evicted_messages == @messages_seen
+
     if not 1 <= cluster.count <= left { return false }
     left -= cluster.count
   }
@@ -135,6 +148,9 @@ fn Save.counts_add_up(self) -> Bool {
 }
 
 fn SavedCluster.check(self, leading_words: Size) fails LoadError {
+  claim succeeds
+    == (is_reachable(@template, @count) and keys_fit(@keys, @template.tokens.value, leading_words))
+
   id = @template.cluster_id
   tokens = @template.tokens.value
   for token in tokens {
@@ -152,5 +168,43 @@ fn SavedCluster.check(self, leading_words: Size) fails LoadError {
   for position, key in @keys {
     text = key else continue
     if tokens[position] != :word(text) or tree.has_digit(text) { fail :misfiled(id) }
+  }
+}
+
+pub spec fn Save.is_sound(self) -> Bool {
+  @has_sound_counts()
+    and @next_id == @clusters.size + @evicted_clusters + 1
+    and @clusters.all_distinct(each => each.template.cluster_id)
+    and every cluster in @clusters {
+      1 <= cluster.template.cluster_id < @next_id
+        and is_reachable(cluster.template, cluster.count)
+        and keys_fit(cluster.keys, cluster.template.tokens.value, @leading_words)
+    }
+}
+
+pub spec fn Save.has_sound_counts(self) -> Bool {
+  @clusters.sum(each => each.count) + @evicted_messages == @messages_seen
+    and 0 <= @evicted_clusters <= @evicted_messages
+    and (@evicted_clusters == 0) == (@evicted_messages == 0)
+    and every cluster in @clusters { cluster.count >= 1 }
+}
+
+// Whether this many messages could have led to the template's words and version.
+pub spec fn is_reachable(template: Template, count: Int) -> Bool {
+  learned = template.tokens.value.count(token => token is :slot(:learned))
+  1 <= template.version <= count
+    and template.version <= learned + 1
+    and (template.version == 1) == (learned == 0)
+    and every token in template.tokens.value {
+      if token is :word(word) { layout.is_one_word(word.bytes) }
+    }
+}
+
+// Whether there's a key for each leading word, which is a wildcard or a fixed word with no digit.
+pub spec fn keys_fit(keys: [Text?], tokens: [Token], leading_words: Int) -> Bool {
+  keys.size == min(leading_words, tokens.size) and every i, key in keys {
+    if key is some(text) {
+      tokens[i] is :word(word) and word == text and not tree.has_digit(text)
+    }
   }
 }

@@ -3,10 +3,18 @@
 part of drain
 
 // Returns all that the miner has learned, for `Miner.load_json`.
-pub fn Miner.save_json(self) -> Text uses nothing { @to_save().to_json() }
+pub fn Miner.save_json(self) -> Text uses nothing {
+  claim never panics
+
+  @to_save().to_json()
+}
 
 // The same in less space, for `Miner.load_bytes`.
-pub fn Miner.save_bytes(self) -> List<u8> uses nothing { @to_save().to_bytes() }
+pub fn Miner.save_bytes(self) -> List<u8> uses nothing {
+  claim never panics
+
+  @to_save().to_bytes()
+}
 
 // A miner that carries on from a save. `evicted` has the clusters that its limits had no room for,
 // and the first has waited longest for a message.
@@ -16,12 +24,18 @@ pub data Loaded { miner: Miner, evicted: List<Cluster> }
 // default. They may differ from the saved miner's, apart from `leading_words` and `max_branches`.
 pub fn Miner.load_json(saved: [u8], take settings: Settings) -> Loaded fails LoadError
     uses nothing {
+  claim never panics except [increment]
+  claim if succeeds { identical(result.miner.settings, old settings) }
+
   load(Save.from_json(saved), settings)
 }
 
 // The same for what `save_bytes` returned.
 pub fn Miner.load_bytes(saved: [u8], take settings: Settings) -> Loaded fails LoadError
     uses nothing {
+  claim never panics except [increment]
+  claim if succeeds { identical(result.miner.settings, old settings) }
+
   load(Save.from_bytes(saved), settings)
 }
 
@@ -44,54 +58,100 @@ fn Miner.to_save(self) -> Save {
 }
 
 fn load(saved: Save, take settings: Settings) -> Loaded fails LoadError {
+  claim if succeeds {
+    saved.is_sound() and identical(result.miner.settings, old settings)
+  }
+
   saved.check()
 
   // Only an edit gets a counter this far, and `add` would panic on it.
   if max(saved.messages_seen, saved.next_id) == Int.max_value() { fail :full_counter }
   check_settings(saved, settings)
+
   var tree = Tree.new(settings.leading_words, settings.max_branches, settings.max_leaf_clusters)
-  var live = Map<Int, Entry>(), evicted = List<Cluster>(), leaves = List<NodeId>()
+  Refiled { live, evicted, leaves } = take refile(saved.clusters, edit tree, settings.max_clusters)
 
-  // The freshest clusters get the room first. That keeps the same ones as cutting each leaf down to
-  // its limit would, and then the whole miner.
-  for position, each in reverse saved.clusters {
-    leaf = tree.regrow(each.template.tokens.size, each.keys) else fail :too_many_branches
-    leaves.push(leaf)
-    cluster = Cluster { template: each.template, count: each.count }
-    if live.size < settings.max_clusters
-        and tree.cluster_ids(leaf).size < settings.max_leaf_clusters {
-      live[each.template.cluster_id] = Entry { cluster, leaf, latest_message: position + 1 }
-      tree.file(leaf, each.template.cluster_id)
-    } else {
-      evicted.push(cluster)
-    }
-  }
+  // Pruning waits until the whole tree has grown, so that a lower limit can't hide a node that has
+  // too many branches.
+  spec unpruned = tree
+  tree.prune_all(leaves)
+  proof empty_nodes_are_ignored(tree, unpruned, live)
 
-  // This waits until the whole tree has been grown, so that a lower limit can't hide a node that
-  // has too many branches.
-  for leaf in leaves {
-    if tree.has_node(leaf) { tree.prune(leaf) }
-  }
-
-  var recency = Recency.new(settings.max_clusters)
-  for id in reverse live.keys() { recency.add(id) }
-
+  prove total_count(live) >= 0 and every cluster in evicted { cluster.count >= 1 }
+  prove 0 <= evicted.sum(cluster => cluster.count) <= saved.messages_seen
   miner = Miner {
-    settings,
     messages_seen: saved.messages_seen,
     evicted_clusters: saved.evicted_clusters + evicted.size,
     evicted_messages: saved.evicted_messages + evicted.sum(cluster => cluster.count),
+    recency: Recency.of(live.keys().reversed(), settings.max_clusters),
+    next_id: saved.next_id,
+    settings,
     live,
     tree,
-    recency,
-    next_id: saved.next_id,
   }
 
   Loaded { miner, evicted: evicted.reversed() }
 }
 
+// The clusters that found room and those that didn't, each freshest first, and all of their leaves.
+type Refiled { live: Map<Int, Entry>, evicted: List<Cluster>, leaves: List<NodeId> }
+
+// Files the clusters in an empty tree. The freshest get the room first, which keeps the same ones
+// as cutting each leaf down to its limit would, and then the whole miner.
+fn refile(clusters: [SavedCluster], edit tree: Tree, max_clusters: Limit) -> Refiled
+    fails LoadError {
+  proved require tree.listed_count() == 0 and every id: NodeId { not tree.has_node(id) }
+  proved require clusters.all_distinct(each => each.template.cluster_id)
+  proved require every each in clusters {
+    save.keys_fit(each.keys, each.template.tokens.value, tree.leading_words)
+  }
+
+  claim tree.leading_words == old tree.leading_words and tree.max_branches == old tree.max_branches
+  claim tree.max_leaf_clusters == old tree.max_leaf_clusters
+  claim if succeeds {
+    tree_agrees(tree, result.live)
+      and result.live.size <= max_clusters
+      and shares_out(clusters, 0, result.live, result.evicted)
+      and every id: NodeId {
+        if tree.is_dead_end(id) { result.leaves.has(id) }
+      }
+  }
+
+  var live = Map<Int, Entry>(), evicted = List<Cluster>(), leaves = List<NodeId>()
+  for position, each in reverse clusters {
+    invariant tree.leading_words == old tree.leading_words
+      and tree.max_branches == old tree.max_branches
+    invariant tree.max_leaf_clusters == old tree.max_leaf_clusters
+    invariant tree_agrees(tree, live) and live.size <= max_clusters
+    invariant shares_out(clusters, position, live, evicted)
+    invariant every id: NodeId {
+      if tree.is_dead_end(id) { leaves.has(id) }
+    }
+
+    spec ungrown = tree
+    leaf = tree.regrow(each.template.tokens.size, each.keys) else fail :too_many_branches
+    proof empty_nodes_are_ignored(ungrown, tree, live)
+    leaves.push(leaf)
+    id = each.template.cluster_id
+    cluster = Cluster { template: each.template, count: each.count }
+    if live.size < max_clusters and tree.cluster_ids(leaf).size < tree.max_leaf_clusters {
+      spec unfiled = tree
+      spec others = live
+      live[id] = Entry { cluster, leaf, latest_message: position + 1 }
+      tree.file(leaf, id)
+      proof filing_keeps_agreement(unfiled, others, tree, live, id)
+    } else {
+      evicted.push(cluster)
+    }
+  }
+
+  Refiled { live, evicted, leaves }
+}
+
 // Fails if the saved tree or templates can't be used with these settings.
 fn check_settings(saved: Save, settings: Settings) fails LoadError {
+  claim succeeds == suits(settings, saved)
+
   if settings.leading_words != saved.leading_words {
     fail :different_leading_words(saved.leading_words)
   }
@@ -105,4 +165,35 @@ fn check_settings(saved: Save, settings: Settings) fails LoadError {
       if token is :word(word) and settings.is_variable(word) { fail :marked_word(word) }
     }
   }
+}
+
+spec fn suits(settings: Settings, saved: Save) -> Bool {
+  settings.leading_words == saved.leading_words
+    and settings.max_branches == saved.max_branches
+    and every each in saved.clusters { has_no_marked_word(each.template.tokens.value, settings) }
+}
+
+// Whether the saved clusters from this position on are just the live and the evicted ones.
+spec fn shares_out(
+  clusters: [SavedCluster],
+  from: Int,
+  live: Map<Int, Entry>,
+  evicted: [Cluster],
+) -> Bool {
+  0 <= from <= clusters.size
+    and live.size + evicted.size == clusters.size - from
+    and total_count(live) + evicted.sum(cluster => cluster.count)
+      == clusters[from..].sum(each => each.count)
+    and (every id, entry in live {
+      from < entry.latest_message <= clusters.size
+        and entry.cluster.template.cluster_id == id
+        and is_saved_as(entry.cluster, clusters[entry.latest_message - 1])
+    })
+    and every cluster in evicted {
+      any i in from..clusters.size { is_saved_as(cluster, clusters[i]) }
+    }
+}
+
+spec fn is_saved_as(cluster: Cluster, saved: SavedCluster) -> Bool {
+  identical(cluster.template, saved.template) and cluster.count == saved.count
 }

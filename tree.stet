@@ -124,18 +124,32 @@ pub fn Tree.grow_leaf(edit self, words: [Word]) -> NodeId {
 // none if a word finds no room for its branch.
 pub fn Tree.regrow(edit self, word_count: Int, keys: [Text?]) -> NodeId? {
   proved require keys.size <= @leading_words
+  claim @has_grown_from(old self)
+  claim if result is some(id) {
+    @path_of(id) == NodePath { word_count, keys } and @has_no_new_dead_end_but(id, old self)
+  }
 
   var id = @grow_root(word_count)
-  for key in keys { id = try @regrow_child(id, key) }
+  for depth, key in keys {
+    invariant @path_of(id) == NodePath { word_count, keys: keys[..depth] }
+    invariant @has_grown_from(old self) and @has_no_new_dead_end_but(id, old self)
+
+    id = try @regrow_child(id, key)
+  }
+
   id
 }
 
 // Returns the keys on the way down to a node, with none for a wildcard.
 pub fn Tree.keys_to(self, node: NodeId) -> List<Text?> {
   proved require @has_node(node)
+  claim @path_of(node) is some(path) and result == path.keys
 
   var keys = List<Text?>(), id = node
-  for _ in 0..@leading_words {
+  for climbed in 0..@leading_words {
+    invariant @has_node(id) and keys.size == climbed
+    invariant @nodes[node].path.keys == @nodes[id].path.keys + keys.reversed()
+
     match @nodes[id].link {
       :root(_) => break
       :branch(parent, word) => {
@@ -151,8 +165,6 @@ pub fn Tree.keys_to(self, node: NodeId) -> List<Text?> {
 
   keys.reversed()
 }
-
-pub fn Tree.has_node(self, id: NodeId) -> Bool { @nodes.has(id) }
 
 pub fn Tree.cluster_ids(self, leaf: NodeId) -> [Int] {
   proved require @has_node(leaf)
@@ -202,6 +214,25 @@ pub fn Tree.prune(edit self, leaf: NodeId) {
   }
 }
 
+// Prunes each of the leaves, which may repeat.
+pub fn Tree.prune_all(edit self, leaves: [NodeId]) {
+  proved require every id: NodeId {
+    if @is_dead_end(id) { leaves.has(id) }
+  }
+
+  claim (old self).has_grown_from(self)
+  claim every id: NodeId { not @is_dead_end(id) }
+
+  for done, leaf in leaves {
+    invariant (old self).has_grown_from(self)
+    invariant every id: NodeId {
+      if @is_dead_end(id) { leaves[done..].has(id) }
+    }
+
+    if @nodes.has(leaf) { @prune(leaf) }
+  }
+}
+
 fn Node.is_empty(self) -> Bool {
   @cluster_ids.is_empty() and @branches.is_empty() and @wildcard is none
 }
@@ -235,8 +266,16 @@ fn Tree.grow_child(edit self, parent: NodeId, word: Word) -> NodeId {
 
 fn Tree.regrow_child(edit self, parent: NodeId, key: Text?) -> NodeId? {
   proved require @path_of(parent) is some(path) and path.keys.size < @leading_words
+  claim @has_grown_from(old self)
+  claim if result is some(child) {
+    @path_of(child) == (old self).path_of(parent)?.then(key)
+      and @has_no_new_dead_end_but(child, old self)
+      and not @is_dead_end(parent)
+  }
 
+  prove @child_at(:wildcard(parent)) == @nodes[parent].wildcard
   word = key else return @nodes[parent].wildcard else @add_node(:wildcard(parent))
+  prove @child_at(:branch(parent, word)) == @nodes[parent].branches.get(word)
   if @nodes[parent].branches.get(word) is some(child) { return child }
   if @nodes[parent].branches.size >= @max_branches { return none }
   @add_node(:branch(parent, word))
@@ -287,6 +326,8 @@ fn Tree.remove_node(edit self, id: NodeId) -> NodeId? {
     }
   }
 }
+
+pub spec fn Tree.has_node(self, id: NodeId) -> Bool { @nodes.has(id) }
 
 pub spec fn Tree.path_of(self, id: NodeId) -> NodePath? { (try @nodes.get(id)).path }
 
