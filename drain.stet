@@ -171,6 +171,10 @@ pub fn Miner.add(edit self, message: Str) -> Mined uses nothing {
     matching.is_widening(result.template.tokens.value, (old self).tokens_of(id), marked)
   }
 
+  claim if result.change is not :created {
+    (result.change is :unchanged) == matching.accepts_all((old self).tokens_of(id), marked)
+  }
+
   // Unless the threshold is 0, joining never wipes out a template's wording.
   claim if result.change is :widened and @settings.threshold > 0.0 {
     any token in result.template.tokens.value { token is :word(_) }
@@ -195,11 +199,33 @@ pub fn Miner.add(edit self, message: Str) -> Mined uses nothing {
 // Returns the cluster that `add` would put a message in, or none if it would start a new one. The
 // miner learns nothing, and the cluster goes on waiting for a message.
 pub fn Miner.look_up(self, message: Str) -> Found? uses nothing {
+  claim never panics
+
+  // It finds the closest adequate cluster, as `add` does.
+  spec marked = marked_words(message, @settings)
+  claim every other: Int {
+    if @is_adequate(other, marked) {
+      result is some(found) and @is_as_close(found.cluster.template.cluster_id, other, marked)
+    }
+  }
+
+  claim if result is some(found) {
+    @is_adequate(found.cluster.template.cluster_id, marked)
+      and identical(@cluster(found.cluster.template.cluster_id), found.cluster)
+      and (found.parameters is not none)
+        == matching.accepts_all(found.cluster.template.tokens.value, marked)
+  }
+
+  claim if result is some(found) and found.parameters is some(parameters) {
+    template.belong_together(found.cluster.template.tokens.value, parameters)
+      and template.filled(found.cluster.template.tokens.value, parameters) == message.bytes
+  }
+
   parts = layout.split(message)
   words = parts.words.map(text => Word { text, is_marked: @settings.is_variable(text) })
   cluster = @live[try @closest(words)].cluster
   tokens = cluster.template.tokens.value
-  if matching.fit(tokens, words).changes > 0 { return Found { cluster, parameters: none } }
+  if matching.widened(tokens, words) is not none { return Found { cluster, parameters: none } }
   Found { cluster, parameters: template.parameters_of(parts, tokens) }
 }
 
@@ -270,6 +296,7 @@ fn Miner.join(edit self, id: Int, words: [Word]) -> Placed {
   claim @is_reported(old self, result.template, result.change, result.evicted)
   claim matching.accepts_all(result.template.tokens.value, words)
   claim matching.is_widening(result.template.tokens.value, (old self).tokens_of(id), words)
+  claim (result.change is :unchanged) == matching.accepts_all((old self).tokens_of(id), words)
   claim if result.change is :widened and @settings.threshold > 0.0 {
     any token in result.template.tokens.value { token is :word(_) }
   }

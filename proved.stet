@@ -2,7 +2,7 @@
 
 import bytes
 import json
-import ./drain { Mined, Miner, Parameters, Settings, Template }
+import ./drain { Found, Mined, Miner, Parameters, Settings, Template }
 
 // A message comes back exactly, whatever the miner had seen before and whatever it sees later.
 pub fn add_then_carry_on(edit miner: Miner, message: Str, later_messages: [Text]) -> Mined {
@@ -86,6 +86,24 @@ pub fn condense_and_restore(
   }
 
   (try store.get(name)).fill(mined.parameters)
+}
+
+// A lookup agrees with adding the message.
+pub fn look_up_then_add(edit miner: Miner, message: Str) -> (Found?, Mined) {
+  spec mined = result.1
+  claim (result.0 is none) == (mined.change is :created)
+  claim if result.0 is some(found) {
+    identical(found.cluster, (old miner).cluster(mined.template.cluster_id))
+      and (found.parameters is not none) == (mined.change is :unchanged)
+  }
+
+  claim if result.0 is some(found) and found.parameters is some(parameters) {
+    identical(found.cluster.template, mined.template)
+      and found.cluster.template.fill(parameters) == message
+  }
+
+  found = miner.look_up(message)
+  (found, miner.add(message))
 }
 
 type Store = Map<(Int, Int), Template>
