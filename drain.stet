@@ -223,7 +223,13 @@ pub fn Miner.look_up(self, message: Str) -> Found? uses nothing {
 
   parts = layout.split(message)
   words = parts.words.map(text => Word { text, is_marked: @settings.is_variable(text) })
-  cluster = @live[try @closest(words)].cluster
+  @preview(try @closest(words), parts, words)
+}
+
+fn Miner.preview(self, id: Int, take parts: layout.Layout, words: [Word]) -> Found {
+  proved require @live.has(id) and @tokens_of(id).size == words.size == parts.words.size
+
+  cluster = @live[id].cluster
   tokens = cluster.template.tokens.value
   if matching.widened(tokens, words) is not none { return Found { cluster, parameters: none } }
   Found { cluster, parameters: template.parameters_of(parts, tokens) }

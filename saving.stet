@@ -67,6 +67,12 @@ fn load(saved: Save, take settings: Settings) -> Loaded fails LoadError {
   // Only an edit gets a counter this far, and `add` would panic on it.
   if max(saved.messages_seen, saved.next_id) == Int.max_value() { fail :full_counter }
   check_settings(saved, settings)
+  rebuild(saved, settings)
+}
+
+fn rebuild(saved: Save, take settings: Settings) -> Loaded fails LoadError {
+  proved require saved.is_sound() and suits(settings, saved)
+  claim if succeeds { identical(result.miner.settings, old settings) }
 
   var tree = Tree.new(settings.leading_words, settings.max_branches, settings.max_leaf_clusters)
   Refiled { live, evicted, leaves } = take refile(saved.clusters, edit tree, settings.max_clusters)

@@ -34,4 +34,10 @@ END
 printf 'must only panic explicitly\nmust terminate\n\n' | cat - src/main.stet > strict.stet
 mv strict.stet src/main.stet
 stet release
+
+# The example only saves as JSON, and a release only looks at the calls that it makes.
+sed 's/_json(/_bytes(/' src/main.stet > in_bytes.stet
+mv in_bytes.stet src/main.stet
+stet release
+out/main | diff printed.txt -
 stet prove deps
