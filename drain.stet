@@ -93,6 +93,14 @@ pub type Miner {
   claim @evicted_messages >= 0 and every _, entry in @live { entry.cluster.count >= 1 }
   claim @live.size <= @settings.max_clusters
 
+  // These are the rest of what a load checks, so that it doesn't refuse a real miner's save.
+  claim @next_id == @live.size + @evicted_clusters + 1
+  claim 0 <= @evicted_clusters <= @evicted_messages
+    and (@evicted_clusters == 0) == (@evicted_messages == 0)
+  claim every id, entry in @live {
+    id >= 1 and save.is_reachable(entry.cluster.template, entry.cluster.count)
+  }
+
   // The tree and the eviction order have just the live clusters, and every node leads to one.
   claim tree_agrees(@tree, @live)
   claim every id: NodeId { not @tree.is_dead_end(id) }
@@ -297,6 +305,7 @@ type Placed { template: Template, change: Change, evicted: Cluster? = none }
 
 fn Miner.join(edit self, id: Int, words: [Word]) -> Placed {
   proved require @is_adequate(id, words)
+  proved require every word in words { word.is_marked == @settings.is_variable(word.text) }
   claim result.template.cluster_id == id and result.change is not :created
   claim result.evicted is none
   claim @is_reported(old self, result.template, result.change, result.evicted)
@@ -323,6 +332,7 @@ fn Miner.join(edit self, id: Int, words: [Word]) -> Placed {
 
 fn Miner.create(edit self, words: [Word]) -> Placed {
   proved require every word in words { word.is_marked == @settings.is_variable(word.text) }
+  proved require every word in words { layout.is_one_word(word.text.bytes) }
   claim matching.accepts_all(result.template.tokens.value, words)
   claim matching.is_first(result.template.tokens.value, words)
   claim result.change is :created
@@ -390,6 +400,7 @@ fn make_room(
   }
 
   claim tree.has_room(leaf) and live.size < recency.capacity()
+  claim live.size == old live.size - Int(result is not none)
   claim (result is none) == ((old tree).has_room(leaf) and old live.size < recency.capacity())
 
   neighbors = tree.cluster_ids(leaf)
@@ -492,13 +503,9 @@ spec fn tree_agrees(tree: Tree, live: Map<Int, Entry>) -> Bool {
     }
 }
 
-// The path is for the template's length, and no key in it differs from a fixed word.
+// The path is for the template's length, and each key in it is a wildcard or the fixed word.
 spec fn path_suits(path: NodePath, tokens: [Token], leading_words: Int) -> Bool {
-  path.word_count == tokens.size
-    and path.keys.size == min(leading_words, tokens.size)
-    and every i, key in path.keys {
-      if key is some(text) and tokens[i] is :word(word) { word == text }
-    }
+  path.word_count == tokens.size and save.keys_fit(path.keys, tokens, leading_words)
 }
 
 // The eviction order has each live cluster, and nothing else.

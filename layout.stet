@@ -11,12 +11,14 @@ pub data Layout { words: List<Str>, spacing: Spacing }
 pub fn split(message: Str) -> Layout {
   // The words are the runs of bytes between ASCII whitespace, as std defines them.
   claim result.words == message.bytes.word_list()
+  claim every word in result.words { is_one_word(word.bytes) }
   claim joined(result.words, result.spacing) == message.bytes
   claim every position, _ in result.spacing { 0 <= position <= result.words.size }
 
   var words = List<Str>(), spacing = Spacing(), at = 0
   loop {
     invariant words + message.bytes[at..].word_list() == message.bytes.word_list()
+    invariant every word in words { is_one_word(word.bytes) }
     invariant joined_up_to(words, spacing, words.size) == message.bytes[..at]
     invariant every position, _ in spacing { 0 <= position < words.size }
     decreases message.size - at

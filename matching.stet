@@ -11,6 +11,7 @@ pub data Fit { similarity: F64, changes: Int }
 // Returns the tokens of a cluster that has seen only this message.
 pub fn first_tokens(words: [Word]) -> List<Token> {
   claim accepts_all(result, words) and is_first(result, words)
+  claim learned_count(result) == 0
 
   words.map(word => if word.is_marked { Token.slot(:marked) } else { Token.word(word.text) })
 }
@@ -52,6 +53,7 @@ pub fn widened(tokens: [Token], words: [Word]) -> List<Token>? {
   claim (result is none) == accepts_all(tokens, words)
   claim if result is some(wider) { accepts_all(wider, words) }
   claim if result is some(wider) { is_widening(wider, tokens, words) }
+  claim if result is some(wider) { learned_count(wider) > learned_count(tokens) }
   claim if result is some(wider) and similarity(tokens, words) > 0.0 {
     any token in wider { token is :word(_) }
   }
@@ -97,6 +99,10 @@ pub spec fn is_widening(wider: [Token], tokens: [Token], words: [Word]) -> Bool 
   wider.size == tokens.size and every i in 0..tokens.size {
     if changes_at(tokens, words, i) { wider[i] is :slot(:learned) } else { wider[i] == tokens[i] }
   }
+}
+
+pub spec fn learned_count(tokens: [Token]) -> Int {
+  tokens.count(token => token is :slot(:learned))
 }
 
 // The similarity, as README.md defines it.

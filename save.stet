@@ -3,6 +3,7 @@
 import bytes { Bytes }
 import json { Json }
 import ./layout
+import ./matching
 import ./template { Template, Token }
 import ./tree { Limit }
 
@@ -191,7 +192,7 @@ pub spec fn Save.has_sound_counts(self) -> Bool {
 
 // Whether this many messages could have led to the template's words and version.
 pub spec fn is_reachable(template: Template, count: Int) -> Bool {
-  learned = template.tokens.value.count(token => token is :slot(:learned))
+  learned = matching.learned_count(template.tokens.value)
   1 <= template.version <= count
     and template.version <= learned + 1
     and (template.version == 1) == (learned == 0)

@@ -58,6 +58,9 @@ pub fn Tree.new(leading_words: Size, max_branches: Limit, max_leaf_clusters: Lim
 
 pub fn has_digit(word: Str) -> Bool { word.bytes.any(byte => byte.is_digit()) }
 
+// A word with a digit is likely to vary, and as a key it would keep its cluster from widening.
+fn may_vary(word: Word) -> Bool { word.is_marked or has_digit(word.text) }
+
 // Returns every leaf whose path fits the message. It follows a wildcard branch even where the word
 // has its own, since that one may have been added after the word's cluster was filed.
 pub fn Tree.leaves_matching(self, words: [Word]) -> List<NodeId> {
@@ -107,12 +110,12 @@ fn Tree.children_matching(self, parents: [NodeId], word: Word) -> List<NodeId> {
 
 // Returns the leaf for a new cluster, and adds any nodes that are missing on the way to it.
 pub fn Tree.grow_leaf(edit self, words: [Word]) -> NodeId {
-  claim @is_leaf_for(result, words)
+  claim @is_leaf_for(result, words) and @has_steady_keys(result, words)
   claim @has_grown_from(old self) and @has_no_new_dead_end_but(result, old self)
 
   var id = @grow_root(words.size)
   for depth, word in words.first_items(@leading_words) {
-    invariant @leads_to(id, words, depth)
+    invariant @leads_to(id, words, depth) and @has_steady_keys(id, words)
 
     id = @grow_child(id, word)
   }
@@ -247,18 +250,16 @@ fn Tree.grow_root(edit self, word_count: Int) -> NodeId {
 fn Tree.grow_child(edit self, parent: NodeId, word: Word) -> NodeId {
   proved require @path_of(parent) is some(path) and path.keys.size < @leading_words
   claim @path_of(result) == (old self).path_through(:branch(parent, word.text))
+      and not may_vary(word)
     or @path_of(result) == (old self).path_through(:wildcard(parent))
   claim @has_grown_from(old self) and @has_no_new_dead_end_but(result, old self)
   claim not @is_dead_end(parent)
 
   prove @child_at(:branch(parent, word.text)) == @nodes[parent].branches.get(word.text)
   prove @child_at(:wildcard(parent)) == @nodes[parent].wildcard
-  if @nodes[parent].branches.get(word.text) is some(child) { return child }
-
-  // A word with a digit is likely to vary, and as a key it would keep its cluster from widening.
-  may_vary = word.is_marked or has_digit(word.text)
-  if not may_vary and @nodes[parent].branches.size < @max_branches {
-    return @add_node(:branch(parent, word.text))
+  if not may_vary(word) {
+    if @nodes[parent].branches.get(word.text) is some(child) { return child }
+    if @nodes[parent].branches.size < @max_branches { return @add_node(:branch(parent, word.text)) }
   }
 
   @nodes[parent].wildcard else @add_node(:wildcard(parent))
@@ -366,6 +367,13 @@ spec fn Tree.leads_to(self, id: NodeId, words: [Word], depth: Int) -> Bool {
     and every i, key in path.keys {
       if key is some(text) { text == words[i].text }
     }
+}
+
+// Whether each of the message's words that may vary is under a wildcard, on the way to this node.
+pub spec fn Tree.has_steady_keys(self, id: NodeId, words: [Word]) -> Bool {
+  @path_of(id) is some(path) and every i, key in path.keys {
+    key is none or words.get(i) is some(word) and not may_vary(word)
+  }
 }
 
 // The node's parent, if this word can get from there to the node.
