@@ -128,19 +128,30 @@ a header that every line has, such as a timestamp.
 
 ## What's proved
 
-These hold for any settings and any stream. They assume that your `is_variable` returns, that memory
+These hold for any settings and any stream, in a new miner or a loaded one. They assume that your `is_variable` returns, that memory
 doesn't run out, and that Stet's own libraries keep their claims.
 
-- **No panics.** `Miner.new`, `add`, `clusters` and `fill` end, and don't panic, unless one of the
-  miner's 64-bit counters overflows. The tree and the eviction order always have just the live
-  clusters.
+- **No panics.** `Miner.new`, `add`, `look_up`, `clusters`, `fill`, saving and loading end, and don't
+  panic, whatever they're given, unless one of the miner's 64-bit counters overflows. The tree and
+  the eviction order always have just the live clusters.
 - **Recovery.** Filling the template and parameters that `add` returned gives the message, byte for
   byte, whatever was added before or after it (proved.stet).
-- **Versions.** An id and a version name one template in a miner. If you store a template only when
-  `change` isn't `unchanged`, and look it up by those two numbers, you still get every message back
-  (proved.stet).
-- **Saving.** You also get the message back after its template and its parameters have each been
+- **Versions.** An id and a version name one template in a miner, even across a save and a load
+  with other settings. If you store a template only when `change` isn't `unchanged`, and look it up
+  by those two numbers, you still get every message of that run back (proved.stet).
+- **Saved records.** You also get the message back after its template and its parameters have each been
   written and read, as JSON or as bytes (proved.stet).
+- **Saved miners.** If a miner's save loads, with any settings, each of its clusters is either live
+  or returned as evicted, with the same template and count, and there are no others. The totals
+  change by just those evictions, and no id is issued again. With the miner's own settings, and room
+  in its counters, the save isn't refused, except perhaps for too many branches, which only tests
+  rule out (proved.stet).
+- **Bad saves.** Whatever loads has sound counts, ids, words and versions, and keeps the limits that
+  it was loaded with. Nothing loads with another `leading_words` or `max_branches`, or with an
+  `is_variable` that marks one of its fixed words.
+- **Lookups.** A lookup gives none just if `add` would start a cluster, and otherwise the one that it
+  would join. It has parameters just if the template would be unchanged, and they fill it to give
+  the message (proved.stet).
 - **Counts.** Each `add` counts one message, and the live clusters' counts plus `evicted_messages`
   equal `messages_seen`. `evicted_messages` grows by just the count of the cluster that `add` reports
   as evicted. No cluster changes or goes but that one and the message's own. `clusters()` lists each
@@ -148,8 +159,8 @@ doesn't run out, and that Stet's own libraries keep their claims.
 - **Limits.** There are never more than `max_clusters` live clusters, or `max_leaf_clusters` of them
   filed under the same length and keys. No node has branches for more than `max_branches` words, and
   the tree has at most `max_clusters * (leading_words + 1)` nodes. None of that bounds bytes.
-- **Eviction.** A cluster is only evicted for a new one, and only if the miner or the new one's leaf
-  is full.
+- **Eviction.** `add` only evicts a cluster for a new one, and only if the miner or the new one's
+  leaf is full.
 - **Words.** A message's words are its runs of bytes between ASCII whitespace, and its template has a
   token for each. A word that `is_variable` marks is a slot there, and is never a fixed word of any
   live template. `has_digit` is true just if a word has one of 0 to 9.
@@ -161,21 +172,28 @@ doesn't run out, and that Stet's own libraries keep their claims.
 - **Widening.** A new template has all of its message's unmarked words, and a message that joins it
   turns just the words that differ into slots. Unless the threshold is 0, at least one word stays.
 
-The compiler also checks that `Miner.new` and `add` use no clock, random numbers or other input.
+The compiler also checks that `Miner.new`, `add`, `look_up`, saving and loading use no clock, random
+numbers or other input, and that saving and looking up can't change the miner.
 
 ## What's only tested
 
 - Which leading words are filed under a wildcard, and which cluster is evicted. These are compared
   with a plain model on generated streams (tests/model.tests).
-- A replay gives the same results.
-- A repeated message starts no new cluster while its last one is live.
+- Saving and loading with the same settings evicts nothing and changes no later answer, which takes
+  the same candidates and the same order of eviction. It's compared with a miner that never stopped.
+- Which clusters a load with lower limits evicts, and their order. These are compared with the model.
+- Which error a bad save gives.
+- A replay gives the same results, and the same save.
+- A repeated message starts no new cluster while its last one is live, if the settings stay the same.
 - The default settings.
-- Reading a record that an earlier version of the package saved.
+- Reading a record or a miner that an earlier version of the package saved.
 - Half a million messages with constant eviction, a message of a million words, and a miner that's
   filled to its default limits (test/large.stet).
+- 10,000 clusters of ten words are saved and loaded within a second (test/large.stet).
 - A new project that adds the package can be released (slow/importer.sh).
 
 A setting's range is checked at run time, as the `Settings` are built.
 
 On one core, the demo mines a million lines of 300 wordings in about half a second. A million lines
-of up to 12 random words, which keep the miner full, take about a minute and under 40 MB.
+of up to 12 random words, which keep the miner full, take about a minute and under 40 MB. Saving and
+loading 10,000 clusters of ten words takes about 15 ms, for 2.5 MB of JSON or 1.1 MB of bytes.

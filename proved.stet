@@ -2,7 +2,7 @@
 
 import bytes
 import json
-import ./drain { Found, Mined, Miner, Parameters, Settings, Template }
+import ./drain { Found, Loaded, Mined, Miner, Parameters, Settings, Template }
 
 // A message comes back exactly, whatever the miner had seen before and whatever it sees later.
 pub fn add_then_carry_on(edit miner: Miner, message: Str, later_messages: [Text]) -> Mined {
@@ -104,6 +104,56 @@ pub fn look_up_then_add(edit miner: Miner, message: Str) -> (Found?, Mined) {
 
   found = miner.look_up(message)
   (found, miner.add(message))
+}
+
+// With any settings, a load keeps each cluster as it was or returns it, and keeps the totals.
+pub fn restart(miner: Miner, is_json: Bool, settings: Settings) -> Loaded {
+  claim if succeeds { result.carries_on(miner) }
+
+  // A miner's own settings suit its save, which is sound. That its branches fit is only tested.
+  claim if identical(settings, miner.settings) and miner.messages_seen + 1 < Int.max_value() {
+    succeeds or fails :too_many_branches
+  }
+
+  loaded = if is_json {
+    Miner.load_json(miner.save_json(), settings)
+  } else {
+    Miner.load_bytes(miner.save_bytes(), settings)
+  }
+
+  proof drain.nothing_is_lost_between(miner, miner.to_save(), loaded)
+  loaded
+}
+
+// An id and a version still name one template after a restart, with any settings.
+pub fn across_a_restart(
+  edit miner: Miner,
+  first: Str,
+  before: [Text],
+  is_json: Bool,
+  settings: Settings,
+  after: [Text],
+  second: Str,
+) -> (Template, Mined) {
+  claim if succeeds and name_of(result.0) == name_of(result.1.template) {
+    identical(result.0, result.1.template) and result.1.change is :unchanged
+  }
+
+  earlier = miner.add(first).template
+  for message in before {
+    invariant is_settled(earlier, miner)
+
+    _ = miner.add(message)
+  }
+
+  miner = restart(miner, is_json, settings).miner
+  for message in after {
+    invariant is_settled(earlier, miner)
+
+    _ = miner.add(message)
+  }
+
+  (earlier, miner.add(second))
 }
 
 type Store = Map<(Int, Int), Template>

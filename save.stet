@@ -68,9 +68,15 @@ LoadError is Shown {
 // of the rest, which tell one that was cut short from something else.
 const signature: Str = "drain miner\n"
 
-pub fn Save.to_json(self) -> Text { json.encode(self) }
+pub fn Save.to_json(self) -> Text {
+  claim identical(Save.from_json(result), self)
+
+  json.encode(self)
+}
 
 pub fn Save.to_bytes(self) -> List<u8> {
+  claim identical(Save.from_bytes(result), self)
+
   body = bytes.encode(self)
   var saved = copy signature.bytes
   saved.put_le64(u64(body.size))

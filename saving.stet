@@ -5,6 +5,7 @@ part of drain
 // Returns all that the miner has learned, for `Miner.load_json`.
 pub fn Miner.save_json(self) -> Text uses nothing {
   claim never panics
+  claim identical(Save.from_json(result), @to_save())
 
   @to_save().to_json()
 }
@@ -12,6 +13,7 @@ pub fn Miner.save_json(self) -> Text uses nothing {
 // The same in less space, for `Miner.load_bytes`.
 pub fn Miner.save_bytes(self) -> List<u8> uses nothing {
   claim never panics
+  claim identical(Save.from_bytes(result), @to_save())
 
   @to_save().to_bytes()
 }
@@ -26,6 +28,7 @@ pub fn Miner.load_json(saved: [u8], take settings: Settings) -> Loaded fails Loa
     uses nothing {
   claim never panics except [increment]
   claim if succeeds { identical(result.miner.settings, old settings) }
+  claim if succeeds { result.is_made_from(Save.from_json(saved)) }
 
   load(Save.from_json(saved), settings)
 }
@@ -35,11 +38,12 @@ pub fn Miner.load_bytes(saved: [u8], take settings: Settings) -> Loaded fails Lo
     uses nothing {
   claim never panics except [increment]
   claim if succeeds { identical(result.miner.settings, old settings) }
+  claim if succeeds { result.is_made_from(Save.from_bytes(saved)) }
 
   load(Save.from_bytes(saved), settings)
 }
 
-fn Miner.to_save(self) -> Save {
+internal fn Miner.to_save(self) -> Save {
   claim result.is_sound() and suits(@settings, result) and @is_described_by(result)
 
   entries = @live.values().sorted_by(entry => entry.latest_message)
@@ -93,7 +97,11 @@ fn load(saved: Save, take settings: Settings) -> Loaded fails LoadError {
 
 fn rebuild(saved: Save, take settings: Settings) -> Loaded fails LoadError {
   proved require saved.is_sound() and suits(settings, saved)
-  claim if succeeds { identical(result.miner.settings, old settings) }
+  claim if succeeds {
+    identical(result.miner.settings, old settings) and result.is_made_from(saved)
+  }
+
+  claim succeeds or fails :too_many_branches
 
   var tree = Tree.new(settings.leading_words, settings.max_branches, settings.max_leaf_clusters)
   Refiled { live, evicted, leaves } = take refile(saved.clusters, edit tree, settings.max_clusters)
@@ -133,6 +141,7 @@ fn refile(clusters: [SavedCluster], edit tree: Tree, max_clusters: Limit) -> Ref
     save.keys_fit(each.keys, each.template.tokens.value, tree.leading_words)
   }
 
+  claim succeeds or fails :too_many_branches
   claim tree.leading_words == old tree.leading_words and tree.max_branches == old tree.max_branches
   claim tree.max_leaf_clusters == old tree.max_leaf_clusters
   claim if succeeds {
@@ -216,9 +225,23 @@ spec fn shares_out(
         and entry.cluster.template.cluster_id == id
         and is_saved_as(entry.cluster, clusters[entry.latest_message - 1])
     })
-    and every cluster in evicted {
-      any i in from..clusters.size { is_saved_as(cluster, clusters[i]) }
+    and (every cluster in evicted {
+      not live.has(cluster.template.cluster_id)
+        and any i in from..clusters.size { is_saved_as(cluster, clusters[i]) }
+    })
+    and every i in from..clusters.size {
+      live.has(clusters[i].template.cluster_id)
+        or any cluster in evicted { is_saved_as(cluster, clusters[i]) }
     }
+}
+
+// Whether the miner has the save's totals and clusters, apart from those that the load evicted.
+spec fn Loaded.is_made_from(self, saved: Save) -> Bool {
+  @miner.messages_seen == saved.messages_seen
+    and @miner.next_id == saved.next_id
+    and @miner.evicted_clusters == saved.evicted_clusters + @evicted.size
+    and @miner.evicted_messages == saved.evicted_messages + @evicted.sum(cluster => cluster.count)
+    and shares_out(saved.clusters, 0, @miner.live, @evicted.reversed())
 }
 
 spec fn is_saved_as(cluster: Cluster, saved: SavedCluster) -> Bool {
@@ -236,5 +259,25 @@ spec fn Miner.is_described_by(self, saved: Save) -> Bool {
     })
     and every id, _ in @live {
       any each in saved.clusters { each.template.cluster_id == id }
+    }
+}
+
+// Whether the load has this miner's totals and ids, and has kept or returned each of its clusters.
+internal spec fn Loaded.carries_on(self, before: Miner) -> Bool {
+  @miner.messages_seen == before.messages_seen
+    and @miner.evicted_clusters == before.evicted_clusters + @evicted.size
+    and @miner.evicted_messages == before.evicted_messages + @evicted.sum(cluster => cluster.count)
+    and (every id: Int { @miner.has_used(id) == before.has_used(id) })
+    and (every id: Int {
+      @miner.cluster(id) is none or identical(@miner.cluster(id), before.cluster(id))
+    })
+    and (every cluster in @evicted {
+      id = cluster.template.cluster_id
+      identical(before.cluster(id), cluster) and @miner.cluster(id) is none
+    })
+    and every id: Int {
+      if before.cluster(id) is not none and @miner.cluster(id) is none {
+        any cluster in @evicted { cluster.template.cluster_id == id }
+      }
     }
 }

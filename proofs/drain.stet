@@ -29,3 +29,17 @@ proof fn filing_keeps_agreement(
     and path_suits(path, live[id].cluster.template.tokens.value, tree.leading_words)
   claim tree_agrees(tree, live)
 }
+
+// What a save says of one miner, and a load takes from that save, ties the two miners together.
+internal proof fn nothing_is_lost_between(miner: Miner, saved: Save, loaded: Loaded) {
+  require miner.is_described_by(saved), loaded.is_made_from(saved)
+  claim loaded.carries_on(miner)
+
+  prove every cluster in loaded.evicted {
+    any other in loaded.evicted.reversed() { identical(other, cluster) }
+  }
+
+  prove every cluster in loaded.evicted.reversed() {
+    any other in loaded.evicted { identical(other, cluster) }
+  }
+}
