@@ -141,6 +141,7 @@ pub fn across_a_restart(
 
   earlier = miner.add(first).template
   for message in before {
+    // This holds up to the save, and the load keeps it.
     invariant is_settled(earlier, miner)
 
     _ = miner.add(message)

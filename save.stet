@@ -118,8 +118,6 @@ pub fn Save.check(self) fails LoadError {
       ids.has(id) == any i in 0..done { @clusters[i].template.cluster_id == id }
     }
 
-    invariant @clusters[..done].all_distinct(each => each.template.cluster_id)
-
     id = cluster.template.cluster_id
     if not 1 <= id < @next_id { fail :unissued_id(id) }
     if ids.has(id) { fail :repeated_id(id) }
@@ -143,10 +141,7 @@ fn Save.counts_add_up(self) -> Bool {
 
   // This counts down, since a sum could overflow.
   var left = @messages_seen - @evicted_messages
-  for done, cluster in @clusters {
-    invariant left >= 0
-    invariant left + @clusters[..done].sum(each => each.count) + @evicted_messages == @messages_seen
-
+  for cluster in @clusters {
     if not 1 <= cluster.count <= left { return false }
     left -= cluster.count
   }

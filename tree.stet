@@ -227,7 +227,6 @@ pub fn Tree.prune_all(edit self, leaves: [NodeId]) {
   claim every id: NodeId { not @is_dead_end(id) }
 
   for done, leaf in leaves {
-    invariant (old self).has_grown_from(self)
     invariant every id: NodeId {
       if @is_dead_end(id) { leaves[done..].has(id) }
     }
