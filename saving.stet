@@ -83,8 +83,15 @@ internal fn Miner.to_save(self) -> Save {
 }
 
 fn load(saved: Save, take settings: Settings) -> Loaded fails LoadError {
+  claim if succeeds { saved.is_sound() and suits(old settings, saved) }
   claim if succeeds {
-    saved.is_sound() and identical(result.miner.settings, old settings)
+    identical(result.miner.settings, old settings) and result.is_made_from(saved)
+  }
+
+  claim if saved.is_sound()
+      and suits(old settings, saved)
+      and saved.messages_seen + 1 < Int.max_value() {
+    succeeds or fails :too_many_branches
   }
 
   saved.check()
