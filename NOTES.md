@@ -26,9 +26,6 @@
 - SPEC.md's "cluster limits" are a limit on all live clusters, a limit on those in one leaf of the tree, and Drain's limit on a node's branches.
 - There's no limit on bytes. A message may be of any length, and a cluster keeps its fixed words, so a caller with untrusted input has to limit its length.
 - A message is UTF-8 text, so a caller has to decode or escape anything else first. The demo stops at the first line that isn't.
-- A save's size goes with the live clusters. A miner with 10,000 clusters of ten words saves and loads within a second.
-- Loading with a lower limit on clusters evicts: first from each leaf that's over its limit, and then from the whole miner, always those that have waited longest. Loading returns them, longest waiting first, and they count as evicted.
-- Loading is refused with a different `leading_words` or `max_branches`, or with an `is_variable` that marks a fixed word of any saved template, even one that the load would evict. Other new settings apply to later messages.
-- A lookup gives the cluster that the message would join, as it stands now, and gives parameters only if the template would be unchanged.
+- A load refuses an `is_variable` that marks a fixed word even if it would have evicted that cluster.
 - Besides wrong counts, ids and words, a save is refused for a version that doesn't fit the cluster's count and learned slots, keys that don't fit its template, too many branches, or a next id that doesn't follow the live and evicted clusters.
 - A save whose count of messages or next id is the largest Int is refused, since `add` panics when a counter overflows. One that was edited to be just short of that still loads.
