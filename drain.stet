@@ -45,6 +45,10 @@ pub data Settings {
 
   // The most words that one node of the tree has a branch for. The rest share its wildcard branch.
   max_branches: Limit = 100,
+
+  // Whole words that joining a cluster never puts in a slot, or turns into one. A word that
+  // `is_variable` marks is a slot all the same.
+  kept_words: Set<Text> = Set(),
 }
 
 fn marks_nothing(_word: Str) -> Bool { false }
@@ -261,8 +265,8 @@ pub fn Miner.clusters(self) -> List<Cluster> {
   @live.map((_, entry) => entry.cluster).sorted_by(cluster => cluster.template.cluster_id)
 }
 
-// Returns the most similar cluster that meets the threshold. A tie goes to the one that needs the
-// least widening, and then to the oldest.
+// Returns the most similar cluster that meets the threshold and loses no kept word. A tie goes to
+// the one that needs the least widening, and then to the oldest.
 fn Miner.closest(self, words: [Word]) -> Int? {
   claim if result is some(id) { @is_adequate(id, words) }
   claim every other: Int {
@@ -289,10 +293,12 @@ fn Miner.closest(self, words: [Word]) -> Int? {
         }
       }
 
-      fit = matching.fit(@live[id].cluster.template.tokens.value, words)
+      tokens = @live[id].cluster.template.tokens.value
+      fit = matching.fit(tokens, words)
       if fit.similarity < @settings.threshold { continue }
       rank = (-fit.similarity, fit.changes, id)
       if best is some(best_rank) and best_rank < rank { continue }
+      if matching.loses_kept_word(tokens, words, @settings.kept_words) { continue }
       best = rank
     }
   }

@@ -11,7 +11,7 @@ test "the defaults are those in README.md" {
   settings = each(Settings {}, Miner.new().settings)
   expect settings.threshold == 0.4 and settings.leading_words == 1
   expect settings.max_clusters == 10_000 and settings.max_leaf_clusters == 1_000
-  expect settings.max_branches == 100
+  expect settings.max_branches == 100 and settings.kept_words.is_empty()
   expect not settings.is_variable(each("word", "12.40", "<*>"))
 }
 

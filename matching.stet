@@ -65,6 +65,25 @@ pub fn widened(tokens: [Token], words: [Word]) -> List<Token>? {
   })
 }
 
+// Whether joining would put one of the message's kept words in a slot, or turn one of the tokens'
+// into a slot. A marked word doesn't count, since it would be a slot in a new cluster too.
+pub fn loses_kept_word(tokens: [Token], words: [Word], kept_words: Set<Text>) -> Bool {
+  require tokens.size == words.size
+
+  if kept_words.is_empty() { return false }
+  for position, token in tokens {
+    word = words[position]
+    if token is :word(fixed) {
+      if accepts(token, word) { continue }
+      if kept_words.has(fixed) { return true }
+    }
+
+    if not word.is_marked and kept_words.has(word.text) { return true }
+  }
+
+  false
+}
+
 fn accepts(token: Token, word: Word) -> Bool {
   match token {
     :word(fixed) => not word.is_marked and fixed == word.text

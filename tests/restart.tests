@@ -175,6 +175,37 @@ test "a marking function that marks no fixed word applies to later messages" {
   expect "{miner.add("took 12 ms").template}" == "took <*> ms"
 }
 
+test "the kept words of each load apply to later messages, and leave the clusters as they are" {
+  format = each(Format.all)
+  before = trained(Settings {}, ["link is up", "link is down"])
+  var miner = restarted(before, format, Settings { kept_words: Set.of(["up", "down"]) })
+  expect summary(miner.clusters()) == ["1 x2: link is <*>"]
+  expect save(miner, format) == save(before, format)
+  expect miner.look_up("link is down") is none
+
+  down = miner.add("link is down")
+  expect down.change == :created and down.template.cluster_id == 2
+  slow = miner.add("link is slow")
+  expect slow.change == :unchanged and slow.template.cluster_id == 1
+
+  miner = restarted(miner, format, Settings {})
+  up = miner.add("link is up")
+  expect up.change == :unchanged and up.template.cluster_id == 1
+  down_again = miner.add("link is down")
+  expect down_again.change == :unchanged and down_again.template.cluster_id == 2
+}
+
+test "a saved template's word is kept just if the load keeps it" {
+  format = each(Format.all)
+  keeping = Settings { kept_words: Set.of(["up"]) }
+  before = trained(each(Settings {}, keeping), ["link is up"])
+
+  var miner = restarted(before, format, keeping)
+  expect miner.add("link is slow").change == :created
+  miner = restarted(before, format, Settings {})
+  expect miner.add("link is slow").change == :widened
+}
+
 test "a miner that has seen nothing loads" {
   var miner = restarted(Miner.new(), each(Format.all), Settings {})
   mined = miner.add("reboot")
