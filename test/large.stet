@@ -8,6 +8,8 @@ fn main() {
   long_message()
   default_limits()
   full_save()
+  many_kept_words()
+  kept_last_word()
 }
 
 // Half of the messages have one of 50 wordings. The rest are noise, which keeps forcing evictions.
@@ -93,6 +95,30 @@ fn full_save() {
       if loaded.evicted + loaded.miner.clusters() != miner.clusters() { panic("a cluster changed") }
     }
   }
+}
+
+// A million words are kept, and a full leaf's clusters differ in nothing else.
+fn many_kept_words() {
+  kept_words = Set.of(List.filled_by(1_000_000, index => "shop{index}"))
+  var miner = Miner.new(Settings { kept_words })
+  for is_json in [true, false] {
+    for index in 0..5_000 { _ = miner.add("card payment {index} to shop{index % 1_000}") }
+    miner = reloaded(miner, is_json, miner.settings).miner
+  }
+
+  if miner.clusters().count(cluster => cluster.count == 10) != 1_000 {
+    panic("each shop should have its own cluster")
+  }
+
+  if miner.look_up("card payment 1 to shop999999") is not none { panic("that shop is new") }
+}
+
+// One kept word parts two messages that share a million others.
+fn kept_last_word() {
+  var miner = Miner.new(Settings { kept_words: Set.of(["word", "down"]) })
+  start = "word ".repeat(1_000_000)
+  ids = ["up", "down", "slow", "down"].map(last => miner.add("{start}{last}").template.cluster_id)
+  if ids != [1, 2, 1, 2] { panic("the kept word should have its own cluster") }
 }
 
 fn reloaded(miner: Miner, is_json: Bool, settings: Settings) -> Loaded {

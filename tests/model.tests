@@ -16,6 +16,10 @@ type Model { options: Options, marks: Marks = :dollars, groups: List<Group> = []
 type Small = Int where 1 <= it <= 6
 type Depth = Int where 0 <= it <= 3
 type Tenths = Int where 0 <= it <= 10
+type Picks = Int where 0 <= it < 1 << keepable.size
+
+// "$1" is usually marked as well, and so is "é" after some loads. The last two aren't words.
+const keepable: List<Text> = ["a", "b", "é", "<*>", "x7", "$1", "", "a a"]
 
 type Options {
   tenths: Tenths,
@@ -23,6 +27,19 @@ type Options {
   max_leaf_clusters: Small,
   max_branches: Small,
   leading_words: Depth,
+  is_keeping: Bool,
+
+  // This has a bit for each entry of `keepable`.
+  kept_picks: Picks,
+}
+
+fn Options.kept_words(self) -> List<Text> {
+  var kept = List<Text>()
+  for bit, word in keepable {
+    if @is_keeping and ((@kept_picks >> bit) & 1) == 1 { kept.push(word) }
+  }
+
+  kept
 }
 
 // Which words are marked. Only a load can change that.
@@ -40,6 +57,7 @@ fn Options.settings(self, marks: Marks = :dollars) -> Settings {
     max_leaf_clusters: @max_leaf_clusters,
     max_branches: @max_branches,
     leading_words: @leading_words,
+    kept_words: Set.of(@kept_words()),
   }
 }
 
@@ -63,11 +81,21 @@ fn Group.is_candidate(self, words: [Text]) -> Bool {
   @tokens.size == words.size and every i, key in @path { key == "*" or key == words[i] }
 }
 
+// Whether joining would leave a slot where the message or the group has a kept word.
+fn Group.would_hide(self, words: [Text], kept: [Text]) -> Bool {
+  any i, word in words {
+    @tokens[i] != word and (kept.has(word) or kept.has(@tokens[i]))
+  }
+}
+
 fn Model.add(edit self, message: Str) -> Outcome {
   words: List<Text> =
     message.words().map(word => if is_marked(word, @marks) { "#" } else { "{word}" })
+  kept = @options.kept_words()
   adequate = @groups.filter(group => {
-    group.is_candidate(words) and group.similarity(words) >= 6 * @options.tenths
+    group.is_candidate(words)
+      and group.similarity(words) >= 6 * @options.tenths
+      and not group.would_hide(words, kept)
   })
 
   best = adequate.min_by(group => (-group.similarity(words), group.differences(words), group.id))
@@ -196,6 +224,7 @@ test "the miner agrees with the model through loads with other settings" (
       tenths: rng.below(11),
       max_clusters: 1 + rng.below(6),
       max_leaf_clusters: 1 + rng.below(6),
+      kept_picks: if rng.below(4) == 0 { 0 } else { rng.below(1 << keepable.size) },
     }
 
     marked = model.groups.flat_map(group => group.tokens.filter(word => is_marked(word, marks)))
