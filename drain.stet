@@ -152,6 +152,20 @@ pub fn Miner.add(edit self, message: Str) -> Mined uses nothing {
   spec id = result.template.cluster_id
   spec marked = marked_words(message, old @settings)
 
+  // A kept word shows in the template, unless it's marked.
+  claim every position, word in marked {
+    if @settings.kept_words.has(word.text) and not word.is_marked {
+      result.template.tokens.get(position) is some(:word(fixed)) and fixed == word.text
+    }
+  }
+
+  // Widening never costs a template a kept word.
+  claim every position, token in (old self).tokens_of(id) {
+    if token is :word(fixed) and @settings.kept_words.has(fixed) {
+      result.template.tokens.get(position) == token
+    }
+  }
+
   // A message only joins a cluster that was live, and at least as similar as the threshold.
   claim if result.change is not :created {
     (old self).cluster(id) is some(was)
@@ -170,7 +184,8 @@ pub fn Miner.add(edit self, message: Str) -> Mined uses nothing {
   claim every other: Int {
     if (old self).cluster(other) is some(rival)
         and starts_alike(rival.template.tokens.value, marked, @settings.leading_words)
-        and (old self).similarity(other, marked) >= @settings.threshold {
+        and (old self).similarity(other, marked) >= @settings.threshold
+        and matching.spares_kept_words(rival.template.tokens.value, marked, @settings.kept_words) {
       result.change is not :created and (old self).is_as_close(id, other, marked)
     }
   }
@@ -519,11 +534,13 @@ spec fn order_agrees(recency: Recency, live: Map<Int, Entry>) -> Bool {
   recency.size() == live.size and every id: Int { recency.has(id) == live.has(id) }
 }
 
-// Whether this cluster is live, is in a leaf whose path fits the message, and meets the threshold.
+// Whether this cluster is live, is in a leaf whose path fits the message, meets the threshold, and
+// can take the message without losing a kept word.
 spec fn Miner.is_adequate(self, id: Int, words: [Word]) -> Bool {
   @live.get(id) is some(entry)
     and @tree.is_leaf_for(entry.leaf, words)
     and @similarity(id, words) >= @settings.threshold
+    and matching.spares_kept_words(@tokens_of(id), words, @settings.kept_words)
 }
 
 // Whether the template has the message's length, and has its first few words as fixed ones.

@@ -69,6 +69,7 @@ pub fn widened(tokens: [Token], words: [Word]) -> List<Token>? {
 // into a slot. A marked word doesn't count, since it would be a slot in a new cluster too.
 pub fn loses_kept_word(tokens: [Token], words: [Word], kept_words: Set<Text>) -> Bool {
   require tokens.size == words.size
+  claim result == not spares_kept_words(tokens, words, kept_words)
 
   if kept_words.is_empty() { return false }
   for position, token in tokens {
@@ -117,6 +118,16 @@ pub spec fn is_first(tokens: [Token], words: [Word]) -> Bool {
 pub spec fn is_widening(wider: [Token], tokens: [Token], words: [Word]) -> Bool {
   wider.size == tokens.size and every i in 0..tokens.size {
     if changes_at(tokens, words, i) { wider[i] is :slot(:learned) } else { wider[i] == tokens[i] }
+  }
+}
+
+// Whether the tokens and the message agree wherever either has a kept word that isn't marked.
+pub spec fn spares_kept_words(tokens: [Token], words: [Word], kept_words: Set<Text>) -> Bool {
+  every i, word in words {
+    if kept_words.has(word.text) and not word.is_marked
+        or tokens.get(i) is some(:word(fixed)) and kept_words.has(fixed) {
+      agrees_at(tokens, words, i)
+    }
   }
 }
 
