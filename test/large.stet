@@ -80,14 +80,13 @@ fn default_limits() {
 
 // 10,000 clusters of ten words have a second to be saved and loaded, with any limits.
 fn full_save() {
-  settings = Settings { threshold: 1.0, max_leaf_clusters: 10_000 }
-  var miner = Miner.new(settings)
+  var miner = Miner.new(Settings { threshold: 1.0, max_leaf_clusters: 10_000 })
   for index in 0..10_000 { _ = miner.add("word{index} ".repeat(10)) }
 
   for is_json in [true, false] {
     for max_leaf_clusters in [10_000, 5_000, 1] {
       started = Clock.monotonic()
-      loaded = reloaded(miner, is_json, Settings { ..settings, max_leaf_clusters })
+      loaded = reloaded(miner, is_json, Settings { threshold: 1.0, max_leaf_clusters })
       if Clock.monotonic() - started > 1s { panic("saving and loading took over a second") }
 
       // Each first word has a digit, so they're all in one leaf.
@@ -121,7 +120,7 @@ fn kept_last_word() {
   if ids != [1, 2, 1, 2] { panic("the kept word should have its own cluster") }
 }
 
-fn reloaded(miner: Miner, is_json: Bool, settings: Settings) -> Loaded {
+fn reloaded(miner: Miner, is_json: Bool, take settings: Settings) -> Loaded {
   if is_json { return Miner.load_json(miner.save_json(), settings) }
   Miner.load_bytes(miner.save_bytes(), settings)
 }
