@@ -78,6 +78,7 @@ the settings to each load. With the same ones, the miner carries on as if it had
 | Another `threshold`, or a higher limit on clusters | It applies to later messages. |
 | A lower `max_leaf_clusters` or `max_clusters` | Each leaf that's over its limit loses the clusters that have waited longest for a message, and then so does the whole miner. They're returned in `evicted`, longest waiting first, and count in the evicted totals. Their ids are never used again. |
 | Another `is_variable` | It's refused if it marks a fixed word of any saved template, and the error gives the word. Otherwise it applies to later messages. |
+| Other `kept_words` | They apply to later messages, and the saved templates and counts stay as they are. A save doesn't hold them, so give them to each load. |
 | Another `leading_words` or `max_branches` | It's refused, and the error names the setting. |
 
 A save is also refused if it's cut short, isn't a save, or describes a miner that breaks a rule, such
@@ -99,6 +100,7 @@ you add any new message. The loaded miner's `messages_seen` says how many the sa
 |-|-|-|
 | `threshold` | 0.4 | The least similarity, from 0 to 1, at which a message joins a cluster. |
 | `is_variable` | marks nothing | A named function that marks a word as always a slot, such as `drain.has_digit`. |
+| `kept_words` | none | A set of words that stay in their messages' templates, such as `Set.of(["up", "down"])`. |
 | `max_clusters` | 10,000 | The most live clusters. |
 | `max_leaf_clusters` | 1,000 | The most clusters in one leaf of the tree. A message is compared with every cluster in up to 2^`leading_words` leaves. |
 | `leading_words` | 1 | How many words at the start of a message the tree is keyed on. |
@@ -106,6 +108,33 @@ you add any new message. The loaded miner's `messages_seen` says how many the sa
 
 A limit is at least 1, and a setting that's out of range panics. To check a number from outside, use
 `drain.Limit.of(n)` or `drain.Similarity.of(x)`, which return none.
+
+## Keeping the words that matter
+
+By default, "link is up" and "link is down" are counted together as `link is <*>`. Name the words
+that tell such events apart, and each gets its own cluster and count:
+
+```stet
+import text/drain { Miner, Settings }
+
+fn main() {
+  settings = Settings { is_variable: drain.has_digit, kept_words: Set.of(["up", "down"]) }
+  var miner = Miner.new(settings)
+  _ = miner.add("eth0 link is up")
+  _ = miner.add("eth1 link is down")
+  _ = miner.add("eth2 link is up")
+
+  // 2 <*> link is up
+  // 1 <*> link is down
+  for cluster in miner.clusters() { Console.print("{cluster.count} {cluster.template}") }
+}
+```
+
+An entry is compared with whole words, exactly, so "down" keeps neither "DOWN" nor "down.". Order and
+repeats make no difference, and an entry that's empty or has whitespace in it matches nothing.
+
+**A word that `is_variable` marks is a slot even if you list it,** and is grouped as if you hadn't. So
+to keep "404", use a marking function that leaves it out, in place of `has_digit`.
 
 ## How messages are grouped
 
@@ -117,10 +146,13 @@ A limit is at least 1, and a setting that's out of range panics. To check a numb
 3. **Similarity** is the share of positions at which the message has the template's fixed word. A
    marked word is left out of the share where the cluster has only ever had marked words, so that
    timestamps and ids count neither for nor against a match.
-4. **The closest candidate** that meets the threshold takes the message, and its words that differ
-   become slots. A tie goes to the one that changes least, and then to the oldest. If none meets the
-   threshold, the message starts a new cluster.
-5. **Eviction.** A new cluster in a full leaf evicts the one there that has waited longest for a
+4. **Kept words.** At any threshold, a candidate is passed over if joining it would put one of the
+   message's kept words in a slot, or turn one of its own into a slot. In the similarity, a kept word
+   counts like any other.
+5. **The closest candidate** that's left and meets the threshold takes the message, and its words that
+   differ become slots. A tie goes to the one that changes least, and then to the oldest. If there's
+   none, the message starts a new cluster.
+6. **Eviction.** A new cluster in a full leaf evicts the one there that has waited longest for a
    message. Otherwise, in a full miner, it evicts the one that has waited longest of all.
 
 Grouping is a heuristic, and depends on the order of arrival. It's better and faster if you leave out
@@ -165,10 +197,12 @@ doesn't run out, and that Stet's own libraries keep their claims.
   token for each. A word that `is_variable` marks is a slot there, and is never a fixed word of any
   live template. `has_digit` is true just if a word has one of 0 to 9.
 - **The choice of cluster.** A message never joins a cluster that's less similar than the threshold.
-  It joins the closest adequate candidate, with ties settled as above, and only starts a new cluster
-  if there's none. The candidates are the clusters of its length whose keys are each its word or a
-  wildcard. They include every one whose template starts with its leading words. The similarity is
-  compared as an F64.
+  It joins the closest adequate candidate that loses no kept word, with ties settled as above, and
+  only starts a new cluster if there's none. The candidates are the clusters of its length whose keys
+  are each its word or a wildcard. They include every one whose template starts with its leading
+  words. The similarity is compared as an F64.
+- **Kept words.** Each of a message's kept words is a fixed word, in the same place, of the template
+  that `add` returns, unless `is_variable` marks it. Widening a template never costs it a kept word.
 - **Widening.** A new template has all of its message's unmarked words, and a message that joins it
   turns just the words that differ into slots. Unless the threshold is 0, at least one word stays.
 
@@ -189,6 +223,7 @@ numbers or other input, and that saving and looking up can't change the miner.
 - Reading a record or a miner that an earlier version of the package saved.
 - Half a million messages with constant eviction, a message of a million words, and a miner that's
   filled to its default limits (test/large.stet).
+- A million kept words, and one that parts two messages of a million words (test/large.stet).
 - 10,000 clusters of ten words are saved and loaded within a second (test/large.stet).
 - A new project that adds the package can be released (slow/importer.sh).
 

@@ -1,5 +1,5 @@
 #!/bin/sh
-# Releases README.md's example as a user would: in a new project, with an empty cache. Then it has
+# Releases README.md's examples as a user would: in a new project, with an empty cache. Then it has
 # that project ask for every other proof that a user can.
 #
 # A user's release proves this package's claims again, and `stet add` doesn't copy proofs/found/. So
@@ -11,11 +11,17 @@ scratch=$(mktemp -d)
 trap 'rm -rf "$scratch"' EXIT
 export STET_CACHE="$scratch/cache"
 
+# Prints README.md's example with this number.
+example() {
+  awk -v wanted="$1" '/^```$/ { inside = 0 } inside; /^```stet$/ { inside = (++seen == wanted) }' \
+    "$package/README.md"
+}
+
 cd "$scratch"
 stet new user tool empty
 cd user
 stet add "$package" text/drain
-sed -n '/^```stet$/,/^```$/p' "$package/README.md" | grep -v '^```' > src/main.stet
+example 1 > src/main.stet
 stet release
 
 out/main > printed.txt
@@ -41,3 +47,11 @@ mv in_bytes.stet src/main.stet
 stet release
 out/main | diff printed.txt -
 stet prove deps
+
+example 2 > src/main.stet
+stet release
+out/main > printed.txt
+diff - printed.txt <<'END'
+2 <*> link is up
+1 <*> link is down
+END
