@@ -58,7 +58,7 @@ fn long_message() {
   // This save has a key for each of the million levels.
   _ = miner.add(start)
   for is_json in [true, false] {
-    loaded = reloaded(miner, is_json, miner.settings).miner
+    loaded = reloaded(miner, is_json, copy miner.settings).miner
     if loaded.look_up(start)?.cluster != miner.clusters()[0] { panic("the long cluster was lost") }
   }
 }
@@ -102,7 +102,7 @@ fn many_kept_words() {
   var miner = Miner.new(Settings { kept_words })
   for is_json in [true, false] {
     for index in 0..5_000 { _ = miner.add("card payment {index} to shop{index % 1_000}") }
-    miner = reloaded(miner, is_json, miner.settings).miner
+    miner = reloaded(miner, is_json, copy miner.settings).miner
   }
 
   if miner.clusters().count(cluster => cluster.count == 10) != 1_000 {
