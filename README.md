@@ -160,51 +160,59 @@ a header that every line has, such as a timestamp.
 
 ## What's proved
 
-These hold for any settings and any stream, in a new miner or a loaded one. They assume that your `is_variable` returns, that memory
-doesn't run out, and that Stet's own libraries keep their claims.
+These hold for any settings and any stream, in a new miner or a loaded one, except where a rule says
+otherwise. They assume that your `is_variable` returns, that memory doesn't run out, and that Stet's
+own libraries keep their claims. The rules that span several calls are in proved.stet.
 
-- **No panics.** `Miner.new`, `add`, `look_up`, `clusters`, `fill`, saving and loading end, and don't
-  panic, whatever they're given, unless one of the miner's 64-bit counters overflows. The tree and
-  the eviction order always have just the live clusters.
+A loaded miner only knows what came before its save. It can give an id or a version from after that
+save to another template, unless you follow the steps under "After a crash".
+
+- **No panics.** `Miner.new`, `add`, `look_up`, `clusters`, `fill`, saving and loading always finish
+  without a panic, unless one of the miner's 64-bit counters overflows.
 - **Recovery.** Filling the template and parameters that `add` returned gives the message, byte for
-  byte, whatever was added before or after it (proved.stet).
+  byte, whatever was added before or after it.
 - **Versions.** An id and a version name one template in a miner, even across a save and a load
-  with other settings. If you store a template only when `change` isn't `unchanged`, and look it up
-  by those two numbers, you still get every message of that run back (proved.stet).
-- **Saved records.** You also get the message back after its template and its parameters have each been
-  written and read, as JSON or as bytes (proved.stet).
+  with other settings.
+- **Storing a template once.** If you store a template only when `change` isn't `unchanged`, and look
+  it up by its id and version, you still get every message back. That's proved for a run that starts
+  with `Miner.new` and has no load. After a load you need the earlier runs' templates too, since
+  `add` returns those as `unchanged`.
+- **Saved records.** You also get the message back after its template and its parameters have each
+  been written and read, as JSON or as bytes.
 - **Saved miners.** If a miner's save loads, with any settings, each of its clusters is either live
-  or returned as evicted, with the same template and count, and there are no others. The totals
-  change by just those evictions, and no id is issued again. With the miner's own settings, and room
-  in its counters, the save isn't refused, except perhaps for too many branches, which only tests
-  rule out (proved.stet).
-- **Bad saves.** Whatever loads has sound counts, ids, words and versions, and keeps the limits that
-  it was loaded with. Nothing loads with another `leading_words` or `max_branches`, or with an
-  `is_variable` that marks one of its fixed words.
-- **Lookups.** A lookup gives none just if `add` would start a cluster, and otherwise the one that it
-  would join. It has parameters just if the template would be unchanged, and they fill it to give
-  the message (proved.stet).
+  or returned as evicted, with the same template and count, and there are no others. Only those
+  evictions change the totals, and no id from before the save is issued again. With the miner's own
+  settings, and room in its counters, the save isn't refused, except perhaps for too many branches,
+  which only tests rule out.
+- **Bad saves.** In whatever loads, the counts add up, no two clusters share an id, each fixed word is
+  one word, and the limits that you gave hold. Nothing loads with another `leading_words` or
+  `max_branches`, or with an `is_variable` that marks one of its fixed words.
+- **Lookups.** A lookup gives the cluster that `add` would join, or none if `add` would start one. It
+  has parameters exactly when the template would be unchanged, and they fill it to give the message.
 - **Counts.** Each `add` counts one message, and the live clusters' counts plus `evicted_messages`
-  equal `messages_seen`. `evicted_messages` grows by just the count of the cluster that `add` reports
-  as evicted. No cluster changes or goes but that one and the message's own. `clusters()` lists each
-  live one once, oldest first.
-- **Limits.** There are never more than `max_clusters` live clusters, or `max_leaf_clusters` of them
-  filed under the same length and keys. No node has branches for more than `max_branches` words, and
-  the tree has at most `max_clusters * (leading_words + 1)` nodes. None of that bounds bytes.
+  equal `messages_seen`. `evicted_messages` grows by exactly the count of the cluster that `add`
+  reports as evicted. No cluster changes or goes but that one and the message's own. `clusters()`
+  lists each live one once, oldest first.
+- **Limits.** There are never more than `max_clusters` live clusters, or `max_leaf_clusters` in one
+  leaf. No node has branches for more than `max_branches` words, and the tree has at most
+  `max_clusters * (leading_words + 1)` nodes. An evicted cluster leaves both the tree and the order of
+  eviction. None of that limits the bytes that a cluster holds.
 - **Eviction.** `add` only evicts a cluster for a new one, and only if the miner or the new one's
   leaf is full.
-- **Words.** A message's words are its runs of bytes between ASCII whitespace, and its template has a
-  token for each. A word that `is_variable` marks is a slot there, and is never a fixed word of any
-  live template. `has_digit` is true just if a word has one of 0 to 9.
-- **The choice of cluster.** A message never joins a cluster that's less similar than the threshold.
-  It joins the closest adequate candidate that loses no kept word, with ties settled as above, and
-  only starts a new cluster if there's none. The candidates are the clusters of its length whose keys
-  are each its word or a wildcard. They include every one whose template starts with its leading
-  words. The similarity is compared as an F64.
-- **Kept words.** Each of a message's kept words is a fixed word, in the same place, of the template
-  that `add` returns, unless `is_variable` marks it. Widening a template never costs it a kept word.
-- **Widening.** A new template has all of its message's unmarked words, and a message that joins it
-  turns just the words that differ into slots. Unless the threshold is 0, at least one word stays.
+- **Words.** A message is split into words at ASCII whitespace, and its template has a fixed word or
+  a slot for each. A word that `is_variable` marks is a slot there, and is never a fixed word of any
+  live template. `has_digit` marks exactly the words that have one of 0 to 9.
+- **The choice of cluster.** A message joins the closest candidate that meets the threshold and loses
+  no kept word, with ties settled as above. It only starts a new cluster if there's none. The
+  candidates are the clusters of its length that are filed under its leading words, where a wildcard
+  matches any word. They include every one of that length whose template starts with those words.
+  Similarities are compared as floating-point numbers.
+- **Kept words.** Each of a message's kept words shows, in its place, in the template that `add`
+  returns, unless `is_variable` marks it. Widening a template never costs it a kept word. Both go by
+  the miner's current list, so a word that you leave out at a load can become a slot.
+- **Widening.** A new template has all of its message's unmarked words. A message that joins it turns
+  the words that differ into slots, and no others. Unless the threshold is 0, widening leaves at least
+  one fixed word.
 
 The compiler also checks that `Miner.new`, `add`, `look_up`, saving and loading use no clock, random
 numbers or other input, and that saving and looking up can't change the miner.
@@ -215,6 +223,7 @@ numbers or other input, and that saving and looking up can't change the miner.
   with a plain model on generated streams (tests/model.tests).
 - Saving and loading with the same settings evicts nothing and changes no later answer, which takes
   the same candidates and the same order of eviction. It's compared with a miner that never stopped.
+- After a crash, adding the later messages again gives them the same ids and versions.
 - Which clusters a load with lower limits evicts, and their order. These are compared with the model.
 - Which error a bad save gives.
 - A replay gives the same results, and the same save.
