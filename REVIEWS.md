@@ -1,5 +1,52 @@
 # Reviews
 
+## 2027-01-06, at 766f119: no bug found
+
+A second review of the same code, which looked where the one below didn't.
+
+### For the owner to decide
+
+The documents allow each of these too, but a user could be misled by the counts.
+
+1. **Should a repeated message stay in the cluster that still fits it?** With the defaults, add "CARD
+   PAYMENT AT TESCO YORK", "CARD PAYMENT TO ALDI LEEDS", "CARD REFUND AT TESCO YORK", and the first
+   again. It fits its own cluster, `CARD PAYMENT <*> <*> <*>`, but the refund's is more similar, so it
+   widens that to `CARD <*> AT TESCO YORK`. Two identical payments are counted apart.
+2. **Should "After a crash" warn that evictions are returned again?** With `max_clusters: 1`, add "disk
+   full" twice, save, and add "reboot", which evicts cluster 1 with a count of 2. The replay returns
+   that eviction again, so a store that appends evictions counts those messages twice.
+3. **Should a load say when its settings strand a cluster?** Save `error <*> on login`, and load with a
+   threshold of 0.9. No message can score over 0.75 there, so it stays live and takes none, and its own
+   "error 404 on login" starts a new count. So does "took 1 2 3", once `has_digit` is left out at a load.
+4. **Do the defaults suit statements that start with the shop's name?** With `has_digit`, once 100
+   first words have come at that length, "TESCO CARD PAYMENT 3.00" and "ALDI CARD PAYMENT 3.00" are
+   merged, though the first 100 shops stay apart. And 1,101 shops as "NAME 12.40", in turn and five
+   times over, put 4,005 of 5,505 messages in evicted clusters, with the miner a ninth full. With 1,100
+   none is evicted. So the last review's third question arises without kept words too.
+
+### What was tried
+
+- **Several callers:** eight tasks shared a miner for 160,000 adds, with lookups and saves between
+  them, and the counts added up. 64 copies of one miner, each fed in its own task, matched fresh
+  replays and left the original alone. Their marking function carried a set that was later changed.
+- **Other kinds of caller:** the program with the shared miner, which also kept `Mined`, `Found` and
+  `Cluster` in its own JSON and bytes, released from an empty cache. A wrapper built for JavaScript,
+  WebAssembly and Python gave identical saves over 20,000 lines and 200 loads. For Python it has to
+  catch `LoadError`, which the compiler won't export from a private module.
+- **Thresholds:** every hundredth from 0 to 1, at every length up to 100 words, with just enough
+  agreeing words and with one fewer. All 20,100 cases agreed with exact fractions.
+- **Saves that another tool rewrote:** sorted keys, indentation, CR LF, `\u` escapes, a byte-order mark
+  and a last newline. Each loaded as the same miner, and a cut at any character was reported as one.
+  Huge and fractional counts were refused.
+- **Sizes:** every Unicode character, and words, gaps and slot counts on each side of every power of two
+  up to 2^20, came back from records and saves in both formats.
+- **Memory** stayed at 15 MB through 20 million evictions, and didn't grow over 300 reloads.
+- **Time:** a real package log, with 0 to 100 leading words, and saves whose ids were spaced to collide
+  in a map, had no stall. The worst case found was 10,000 clusters built so that one message reaches
+  them all through 20 leading words, at 21 ms a message against 0.4 ms with one. README.md warns of it.
+- **The demo:** no input, no last newline, CR LF, a byte-order mark, its own output, and input or
+  output that fails, which it reports.
+
 ## 2027-01-06, at 9732c0d: no bug found
 
 ### For the owner to decide
