@@ -2,24 +2,9 @@
 
 import bytes
 import codec
-import drain { Cluster, LoadError, Loaded, Miner, Settings }
+import drain { Loaded, Miner, Settings }
 import json
-
-type Format = json | bytes
-
-fn save(miner: Miner, format: Format) -> List<u8> {
-  match format {
-    :json => miner.save_json().into_bytes()
-    :bytes => miner.save_bytes()
-  }
-}
-
-fn load(saved: [u8], format: Format, settings: Settings) -> Loaded fails LoadError {
-  match format {
-    :json => Miner.load_json(saved, settings)
-    :bytes => Miner.load_bytes(saved, settings)
-  }
-}
+import ./helpers { Format, digits, load, save, summary, trained }
 
 // Saves the miner, and loads it with settings that have room for all of its clusters.
 fn restarted(miner: Miner, format: Format, settings: Settings) -> Miner {
@@ -33,18 +18,6 @@ fn refusal(saved: [u8], format: Format, settings: Settings) -> Text? {
   _ = load(saved, format, settings) catch e { return "{e}" }
   none
 }
-
-fn summary(clusters: [Cluster]) -> List<Text> {
-  clusters.map(each => "{each.template.cluster_id} x{each.count}: {each.template}")
-}
-
-fn trained(settings: Settings, messages: [Str]) -> Miner {
-  var miner = Miner.new(settings)
-  for message in messages { _ = miner.add(message) }
-  miner
-}
-
-fn digits() -> Settings { Settings { is_variable: drain.has_digit } }
 
 fn bank() -> Miner {
   messages = ["CARD PAYMENT TO TESCO 12.40", "ATM WITHDRAWAL 50.00", "CARD PAYMENT TO ALDI 7.15"]
