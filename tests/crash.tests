@@ -2,6 +2,7 @@
 // `Run` is those steps as code, so change the two together.
 
 import drain { Cluster, Mined, Miner, Parameters, Settings, Template }
+import random
 import ./helpers { Format, digits, load, save, summary }
 
 // A stored message, which names its template.
@@ -142,5 +143,65 @@ test "a load's eviction is stored once if it's repeated, and not at all if it's 
     undone = Run.start(crashed, Settings {})
     expect undone.store().evicted_clusters().is_empty()
     expect summary(undone.miner.clusters()) == ["1 x2: disk full", "2 x1: reboot"]
+  }
+}
+
+// The stored messages say what's right: each cluster that they name is either live or stored as
+// evicted, once, with as many messages as name it and the template that the last one was given.
+fn Run.expect_each_message_counted_once(self, sent: [Text]) {
+  store = @store()
+  expect store.messages() == sent and @miner.messages_seen == sent.size
+
+  var expected = Map<Int, Cluster>()
+  for record in store.records {
+    count = (expected.get(record.cluster_id)?.count else 0) + 1
+    template = store.templates[(record.cluster_id, record.version)]
+    expected[record.cluster_id] = Cluster { template, count }
+  }
+
+  held = @miner.clusters() + store.evicted_clusters()
+  expect held.sorted_by(cluster => cluster.template.cluster_id) == expected.values()
+}
+
+fn any_settings(edit rng: random.Rng) -> Settings {
+  Settings {
+    ..digits(),
+    threshold: F64(rng.below(5)) / 4.0,
+    max_clusters: 1 + rng.below(5),
+    max_leaf_clusters: 1 + rng.below(3),
+    kept_words: if rng.below(2) == 0 { Set.of(["up"]) } else { Set() },
+  }
+}
+
+// The words are few, so that clusters are often joined and widened as well as evicted.
+fn any_message(edit rng: random.Rng) -> Text {
+  words = ["link", "up", "down", "eth0"]
+  List.filled_by(1 + rng.below(3), _ => words[rng.below(words.size)]).join(" ")
+}
+
+// A message that a crash kept out of the store isn't sent again, so its successor may be given the
+// same id and version for another template.
+test "whatever the crashes and changes of settings, each message is counted once" (
+  format: Format,
+  seed: u64,
+) {
+  var rng = random.new(seed), sent = List<Text>()
+  var store = Store.new(format, any_settings(edit rng))
+  for _ in 0..30 {
+    is_all_saved = load(store.saved, format, store.settings).miner.messages_seen == sent.size
+    var run = Run.start(store, if is_all_saved { any_settings(edit rng) } else { store.settings })
+    run.expect_each_message_counted_once(sent)
+
+    for _ in 0..rng.below(5) {
+      message = any_message(edit rng)
+      sent.push(message)
+      run.add(message)
+      if rng.below(4) == 0 { run.save() }
+      run.expect_each_message_counted_once(sent)
+    }
+
+    crashes = run.crashes()
+    store = crashes[rng.below(crashes.size)]
+    sent.truncate(store.records.size)
   }
 }
