@@ -17,6 +17,7 @@
 11. A kept word shows in the template that its message is given, at any threshold, unless I also mark it as variable.
 12. Widening a template never costs it one of my kept words.
 13. With no kept words, that setting changes no answer and slows none.
+14. If I follow README.md after a crash, wherever it came, my store ends up with each evicted cluster once and none that's live. So the live counts plus those of the evicted clusters in my store equal the messages seen.
 
 ## Other rules
 - Cluster ids and versions start at 1. An id is never reused, so a wording that returns after its cluster was evicted gets a new id and a new count.

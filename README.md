@@ -85,14 +85,42 @@ A save is also refused if it's cut short, isn't a save, or describes a miner tha
 as one whose counts don't add up. It has no checksum, so an edit that leaves a sound miner isn't
 noticed.
 
-**After a crash,** your store may be newer than the last save. Load that save, and add again, in
-order, the messages that came after it, so that they get the same ids and versions. Do that before
-you add any new message. The loaded miner's `messages_seen` says how many the save already has, and
-`fill` gives you the rest from your store. For that to work:
+## After a crash
 
-- Store every message and its template before you store a save that includes it.
-- Add them again with the settings that they were first added with. So when you change the settings,
-  store a new save straight after the load.
+Your store may be newer than the last save, and a replay or a repeated load returns the same
+evictions again. Follow these steps, and wherever a crash comes, your store ends up with each evicted
+cluster once, and with none that's live. Their counts plus the live ones then equal `messages_seen`.
+
+Each write has to happen whole or not at all, and be safely stored before the next begins. **A write
+replaces whatever is under its key,** since a crash can leave a template or a count that's out of
+date. Store each save with a note of its settings, in one write, and store the first before you add
+any message.
+
+**For each new message,** store these in order:
+
+1. Its template, under the id and version, unless `change` is `unchanged`.
+2. The message itself, as those two numbers and its parameters, under the miner's `messages_seen`.
+3. The cluster that was `evicted`, if any, under its `cluster_id`.
+4. A save, whenever you want one. The more often you save, the less there is to replay.
+
+**On every restart,** do all of this before you add a new message. If you crash partway, start again
+from the top.
+
+1. Load the last save, with the settings that were stored with it.
+2. Store each cluster in the load's `evicted`, under its `cluster_id`.
+3. Add again, in order, the stored messages that came after the loaded miner's `messages_seen`. `fill`
+   gives you their text, and they get the same ids and versions as before. Store each cluster that
+   they evict, under its `cluster_id`, and nothing else.
+4. Delete any stored evicted cluster whose id is now live. A load with lower limits leaves those
+   behind, if you crash before its save is stored and then restart with more room.
+5. Store a new save.
+
+Then carry on with the first message that isn't in your store.
+
+**To change the settings,** follow the steps for a restart, and load with the new ones in step 1. You
+may only do that if the last save has every stored message, since a replay needs the settings that
+its messages were first added with. So store a save first, or after a crash, go through the steps
+once with the old settings and then again with the new.
 
 ## Settings
 
@@ -224,6 +252,8 @@ numbers or other input, and that saving and looking up can't change the miner.
 - Saving and loading with the same settings evicts nothing and changes no later answer, which takes
   the same candidates and the same order of eviction. It's compared with a miner that never stopped.
 - After a crash, adding the later messages again gives them the same ids and versions.
+- The steps under "After a crash" leave each evicted cluster in the store once, and none that's live.
+  A caller that follows them is crashed between its writes, in restarts too (tests/crash.tests).
 - Which clusters a load with lower limits evicts, and their order. These are compared with the model.
 - Which error a bad save gives.
 - A replay gives the same results, and the same save.

@@ -8,7 +8,12 @@ import ./helpers { Format, digits, load, save, summary }
 // A stored message, which names its template.
 type Record { cluster_id: Int, version: Int, parameters: Parameters }
 
-type Write = template(Template) | message(Record) | evicted(Cluster) | save(List<u8>, Settings)
+type Write =
+  | template(Template)
+  | message(Record)
+  | evicted(Cluster)
+  | delete_evicted(cluster_id: Int)
+  | save(List<u8>, Settings)
 
 // All that outlives a crash.
 type Store {
@@ -17,7 +22,7 @@ type Store {
   settings: Settings,
   templates: Map<(Int, Int), Template> = Map(),
   records: List<Record> = [],
-  evicted: List<Cluster> = [],
+  evicted: Map<Int, Cluster> = Map(),
 }
 
 fn Store.new(format: Format, take settings: Settings) -> Store {
@@ -30,7 +35,8 @@ fn Store.after(self, writes: [Write]) -> Store {
     match write {
       :template(template) => store.templates[(template.cluster_id, template.version)] = template
       :message(record) => store.records.push(record)
-      :evicted(cluster) => store.evicted.push(cluster)
+      :evicted(cluster) => store.evicted[cluster.template.cluster_id] = cluster
+      :delete_evicted(id) => _ = store.evicted.swap_remove(id)
       :save(saved, settings) => {
         store.saved = saved
         store.settings = settings
@@ -46,7 +52,7 @@ fn Store.messages(self) -> List<Text> {
 }
 
 fn Store.evicted_clusters(self) -> List<Cluster> {
-  @evicted.sorted_by(cluster => cluster.template.cluster_id)
+  @evicted.values().sorted_by(cluster => cluster.template.cluster_id)
 }
 
 // One run of the caller's program. It lists its writes in order, so that a test can crash it at any
@@ -59,6 +65,11 @@ fn Run.start(store: Store, settings: Settings) -> Run {
   for cluster in loaded.evicted { run.writes.push(:evicted(cluster)) }
   for message in store.messages()[run.miner.messages_seen..] {
     if run.miner.add(message).evicted is some(cluster) { run.writes.push(:evicted(cluster)) }
+  }
+
+  for cluster in run.miner.clusters() {
+    id = cluster.template.cluster_id
+    if store.evicted.has(id) { run.writes.push(:delete_evicted(id)) }
   }
 
   run.save()
