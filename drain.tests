@@ -224,3 +224,55 @@ test "a lookup doesn't keep a cluster from being evicted" {
   expect miner.look_up("a x")?.cluster == miner.cluster(1)
   expect miner.add("c x").evicted?.template.cluster_id == 1 and miner.messages_seen == 3
 }
+
+// A save of "PAID IN 500.00", edited so that its cluster has had this many messages.
+fn paid_in(count: Int) -> Save {
+  var miner = Miner.new(Settings { is_variable: has_digit })
+  _ = miner.add("PAID IN 500.00")
+  var saved = miner.to_save()
+  saved.messages_seen = count
+  saved.clusters[0].count = count
+  saved
+}
+
+fn load_as(saved: Save, is_json: Bool) -> Miner fails LoadError {
+  settings = Settings { is_variable: has_digit }
+  if is_json { return Miner.load_json(saved.to_json(), settings).miner }
+  Miner.load_bytes(saved.to_bytes(), settings).miner
+}
+
+test "a save with more than 10^18 messages is refused, whether they're live or evicted" {
+  seen = each(9_223_372_036_854_775_806, 1_000_000_000_000_000_001, Int.max_value())
+  mostly_evicted = Save {
+    ..paid_in(1),
+    messages_seen: seen,
+    evicted_clusters: 1,
+    evicted_messages: seen - 1,
+    next_id: 3,
+  }
+
+  saved = each(paid_in(seen), mostly_evicted)
+  expect saved.check() succeeds
+  expect load_as(saved, each(true, false)) fails :full_counter
+}
+
+test "a save with 10^18 messages loads and counts on, but then its own save is refused" {
+  is_json = each(true, false)
+  var miner = load_as(paid_in(1_000_000_000_000_000_000), is_json)
+  for message in ["PAID IN 1.00", "PAID IN 2.00"] {
+    mined = miner.add(message)
+    expect mined.template.cluster_id == 1 and mined.change == :unchanged
+  }
+
+  expect miner.cluster(1)?.count == 1_000_000_000_000_000_002
+  expect miner.messages_seen == 1_000_000_000_000_000_002
+  expect load_as(miner.to_save(), is_json) fails :full_counter
+}
+
+test "a save with another fault only has no room to count if it's over the limit" {
+  is_json = each(true, false)
+  limit = 1_000_000_000_000_000_000
+  expect load_as(Save { ..paid_in(1), messages_seen: limit + 1 }, is_json) fails :full_counter
+  expect load_as(Save { ..paid_in(1), messages_seen: limit }, is_json) fails :wrong_counts
+  expect load_as(Save { ..paid_in(1), next_id: Int.max_value() }, is_json) fails :wrong_next_id(_)
+}
