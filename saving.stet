@@ -29,6 +29,7 @@ pub fn Miner.load_json(saved: [u8], take settings: Settings) -> Loaded fails Loa
   claim never panics except [increment]
   claim if succeeds { identical(result.miner.settings, old settings) }
   claim if succeeds { result.is_made_from(Save.from_json(saved)) }
+  claim if succeeds { result.miner.has_room_to_count() }
 
   load(Save.from_json(saved), settings)
 }
@@ -39,6 +40,7 @@ pub fn Miner.load_bytes(saved: [u8], take settings: Settings) -> Loaded fails Lo
   claim never panics except [increment]
   claim if succeeds { identical(result.miner.settings, old settings) }
   claim if succeeds { result.is_made_from(Save.from_bytes(saved)) }
+  claim if succeeds { result.miner.has_room_to_count() }
 
   load(Save.from_bytes(saved), settings)
 }
@@ -214,6 +216,19 @@ spec fn suits(settings: Settings, saved: Save) -> Bool {
   settings.leading_words == saved.leading_words
     and settings.max_branches == saved.max_branches
     and every each in saved.clusters { has_no_marked_word(each.template.tokens.value, settings) }
+}
+
+// Whether each counter that a load sets has room for more messages than anyone could send. At a
+// billion a second, these would take 250 years.
+spec fn Miner.has_room_to_count(self) -> Bool {
+  most = Int.max_value() - 8_000_000_000_000_000_000
+  @messages_seen <= most
+    and @evicted_messages <= most
+    and @evicted_clusters <= most
+    and @next_id <= most
+    and every _, entry in @live {
+      entry.cluster.count <= most and entry.cluster.template.version <= most
+    }
 }
 
 // Whether the saved clusters from this position on are just the live and the evicted ones.
