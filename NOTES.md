@@ -11,13 +11,14 @@
 5. A word that I mark as variable never becomes part of a template's wording.
 6. Within one miner, however often it's saved and loaded, a cluster's id and a version name one template for good, so I only have to store it once.
 7. Replaying a stream with the same settings gives the same results, and the same save.
-8. Saving and loading with the same settings, at any point in a stream, changes no later answer.
+8. Saving and loading with the same settings, at any point in a stream of up to 10^18 messages, changes no later answer.
 9. Whatever loads keeps all of a miner's rules, under the settings that I loaded it with. Anything else gives an error that says what's wrong, and never a panic or a hang.
 10. A lookup agrees with what adding would do, and changes no later answer.
 11. A kept word shows in the template that its message is given, at any threshold, unless I also mark it as variable.
 12. Widening a template never costs it one of my kept words.
 13. With no kept words, that setting changes no answer and slows none.
 14. If I follow README.md after a crash, wherever it came, my store ends up with each evicted cluster once and none that's live. So the live counts plus those of the evicted clusters in my store equal the messages seen.
+15. Whatever loads has room to count any stream that I could really give it.
 
 ## Other rules
 - Cluster ids and versions start at 1. An id is never reused, so a wording that returns after its cluster was evicted gets a new id and a new count.
@@ -35,4 +36,4 @@
 - A message is UTF-8 text, so a caller has to decode or escape anything else first. The demo stops at the first line that isn't.
 - A load refuses an `is_variable` that marks a fixed word even if it would have evicted that cluster.
 - Besides wrong counts, ids and words, a save is refused for a version that doesn't fit the cluster's count and learned slots, keys that don't fit its template, too many branches, or a next id that doesn't follow the live and evicted clusters.
-- A save whose count of messages or next id is the largest Int is refused, since `add` panics when a counter overflows. One that was edited to be just short of that still loads.
+- A save with more than 10^18 messages seen gets the error that it has no room to count, even if it breaks another rule or doesn't suit the settings. But one that can't be read, as when a number is too large for 64 bits, gets the error that it's cut short or isn't a save.

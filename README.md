@@ -85,6 +85,10 @@ A save is also refused if it's cut short, isn't a save, or describes a miner tha
 as one whose counts don't add up. It has no checksum, so an edit that leaves a sound miner isn't
 noticed.
 
+A save with more than 1,000,000,000,000,000,000 (10^18) messages seen is refused, with the error that
+it has no room to count. No real stream gets that far. A miner that's loaded at the limit goes on
+counting, but once it has passed it, its own saves are refused too.
+
 ## After a crash
 
 Your store may be newer than the last save, and a replay or a repeated load returns the same
@@ -210,11 +214,13 @@ save to another template, unless you follow the steps under "After a crash".
 - **Saved miners.** If a miner's save loads, with any settings, each of its clusters is either live
   or returned as evicted, with the same template and count, and there are no others. Only those
   evictions change the totals, and no id from before the save is issued again. With the miner's own
-  settings, and room in its counters, the save isn't refused, except perhaps for too many branches,
-  which only tests rule out.
+  settings, and at most 10^18 messages seen, the save isn't refused, except perhaps for too many
+  branches, which only tests rule out.
 - **Bad saves.** In whatever loads, the counts add up, no two clusters share an id, each fixed word is
   one word, and the limits that you gave hold. Nothing loads with another `leading_words` or
   `max_branches`, or with an `is_variable` that marks one of its fixed words.
+- **Room to count.** Nothing loads with more than 10^18 messages seen. In whatever loads, the totals,
+  the next id, and each cluster's count and version can all grow by 8 * 10^18 without overflowing.
 - **Lookups.** A lookup gives the cluster that `add` would join, or none if `add` would start one. It
   has parameters exactly when the template would be unchanged, and they fill it to give the message.
 - **Counts.** Each `add` counts one message, and the live clusters' counts plus `evicted_messages`

@@ -276,3 +276,8 @@ test "a save with another fault only has no room to count if it's over the limit
   expect load_as(Save { ..paid_in(1), messages_seen: limit }, is_json) fails :wrong_counts
   expect load_as(Save { ..paid_in(1), next_id: Int.max_value() }, is_json) fails :wrong_next_id(_)
 }
+
+test "a number that's too large for an Int can't be read as a save" {
+  edited = paid_in(Int.max_value()).to_json().replace("{Int.max_value()}", "9223372036854775808")
+  expect Miner.load_json(edited, Settings {}) fails :not_a_save(_)
+}

@@ -111,7 +111,8 @@ pub fn restart(miner: Miner, is_json: Bool, settings: Settings) -> Loaded {
   claim if succeeds { result.carries_on(miner) }
 
   // A miner's own settings suit its save, which is sound. That its branches fit is only tested.
-  claim if identical(settings, miner.settings) and miner.messages_seen + 1 < Int.max_value() {
+  claim if identical(settings, miner.settings)
+      and miner.messages_seen <= 1_000_000_000_000_000_000 {
     succeeds or fails :too_many_branches
   }
 

@@ -84,22 +84,24 @@ internal fn Miner.to_save(self) -> Save {
   }
 }
 
+// No real stream gets this far, and it leaves most of an Int for the messages that are to come.
+const max_saved_messages = 1_000_000_000_000_000_000
+
 fn load(saved: Save, take settings: Settings) -> Loaded fails LoadError {
   claim if succeeds { saved.is_sound() and suits(old settings, saved) }
   claim if succeeds {
     identical(result.miner.settings, old settings) and result.is_made_from(saved)
   }
 
-  claim if saved.is_sound()
-      and suits(old settings, saved)
-      and saved.messages_seen + 1 < Int.max_value() {
+  claim if saved.messages_seen > 1_000_000_000_000_000_000 {
+    fails :full_counter
+  } else if saved.is_sound() and suits(old settings, saved) {
     succeeds or fails :too_many_branches
   }
 
+  // This limits the other counters too, since in a sound save none is more than one above it.
+  if saved.messages_seen > max_saved_messages { fail :full_counter }
   saved.check()
-
-  // Only an edit gets a counter this far, and `add` would panic on it.
-  if max(saved.messages_seen, saved.next_id) == Int.max_value() { fail :full_counter }
   check_settings(saved, settings)
   rebuild(saved, settings)
 }
