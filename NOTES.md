@@ -1,8 +1,5 @@
 # Notes
 
-## Open questions
-- Should a kept word outrank `is_variable`? With `has_digit` and "404" kept, the word can't both show in its template and stay out of every template's wording (rule 5). Today rule 5 wins, and a marked word is treated as if it weren't kept, so "error 404" and "error 500" share `error <*>`. Barring it from slots as well would start a new `error <*>` for every "error 404". To keep such a word, pass a function that doesn't mark it.
-
 ## Rules that must always hold
 1. I get my message back exactly, whitespace included, from the template and parameters that I was given, whatever the miner has done since.
 2. The miner never holds more than my limits allow, however long the stream runs.
@@ -19,6 +16,7 @@
 13. With no kept words, that setting changes no answer and slows none.
 14. If I follow README.md after a crash, wherever it came, my store ends up with each evicted cluster once and none that's live. So the live counts plus those of the evicted clusters in my store equal the messages seen.
 15. Whatever loads has room to count any stream that I could really give it.
+16. A word that I both keep and mark as variable stays a slot, and groups as if I hadn't kept it.
 
 ## Other rules
 - Cluster ids and versions start at 1. An id is never reused, so a wording that returns after its cluster was evicted gets a new id and a new count.

@@ -81,6 +81,13 @@ the settings to each load. With the same ones, the miner carries on as if it had
 | Other `kept_words` | They apply to later messages, and the saved templates and counts stay as they are. A save doesn't hold them, so give them to each load. |
 | Another `leading_words` or `max_branches` | It's refused, and the error names the setting. |
 
+A load with a higher threshold, or with a marking function that marks less, can leave a live cluster
+that its own messages no longer join, so they start a new count. To avoid that, keep the earlier
+settings, or start a new miner for the new ones.
+
+A kept word that you leave out at a load can be widened away for good, and listing it again only
+starts a new count. So give the whole list to every load.
+
 A save is also refused if it's cut short, isn't a save, or describes a miner that breaks a rule, such
 as one whose counts don't add up. It has no checksum, so an edit that leaves a sound miner isn't
 noticed.
@@ -175,6 +182,9 @@ to keep "404", use a marking function that leaves it out, in place of `has_digit
 2. **Candidates.** The tree finds the clusters with the same number of words and the same leading
    words. A new cluster's leading word is filed under a wildcard, which any word matches, if it's
    marked, has a digit, or finds no room for a branch.
+
+   Once a node's branches are used up, later leading words share its wildcard, and can merge. To keep
+   them apart, list them in `kept_words`, or start a new miner with a higher `max_branches`.
 3. **Similarity** is the share of positions at which the message has the template's fixed word. A
    marked word is left out of the share where the cluster has only ever had marked words, so that
    timestamps and ids count neither for nor against a match.
@@ -184,8 +194,16 @@ to keep "404", use a marking function that leaves it out, in place of `has_digit
 5. **The closest candidate** that's left and meets the threshold takes the message, and its words that
    differ become slots. A tie goes to the one that changes least, and then to the oldest. If there's
    none, the message starts a new cluster.
+
+   A repeated message goes to the closest cluster too, even when its earlier one still fits it, so
+   identical messages can be counted apart. Keep the words that tell those clusters apart, such as
+   "REFUND", or for an exact count of one message, count it in your store.
 6. **Eviction.** A new cluster in a full leaf evicts the one there that has waited longest for a
    message. Otherwise, in a full miner, it evicts the one that has waited longest of all.
+
+   A full leaf evicts however empty the miner is, which with the defaults can happen with over 1,100
+   shop names that lead messages of one length, or over 1,000 kept words in one wording. Raise
+   `max_leaf_clusters` to fit them, at the cost of more comparisons for each message.
 
 Grouping is a heuristic, and depends on the order of arrival. It's better and faster if you leave out
 a header that every line has, such as a timestamp.

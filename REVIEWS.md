@@ -1,5 +1,9 @@
 # Reviews
 
+The owner has settled every question below. Grouping and loading with other settings stay as built,
+and README.md gives their limits. Its steps after a crash now cover evictions, and a load refuses a
+save with more than 10^18 messages seen.
+
 ## 2027-01-06, at 766f119: no bug found
 
 A second review of the same code, which looked where the one below didn't.

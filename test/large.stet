@@ -7,6 +7,7 @@ fn main() {
   long_stream()
   long_message()
   default_limits()
+  full_leaves()
   full_save()
   many_kept_words()
   kept_last_word()
@@ -76,6 +77,26 @@ fn default_limits() {
 
   if miner.clusters().size != 10_000 { panic("a miner should hold 10,000 clusters") }
   if miner.evicted_clusters != 1_001 { panic("each of the first clusters should have gone") }
+}
+
+// README.md says how many shop names or kept words fill a leaf, and that a higher limit fits more.
+fn full_leaves() {
+  names = List.filled_by(1_101, shop_name)
+  for max_leaf_clusters in [1_000, 1_001] {
+    var leading = Miner.new(Settings { is_variable: drain.has_digit, max_leaf_clusters })
+    for name in names { _ = leading.add("{name} 12.40") }
+    var keeping = Miner.new(Settings { kept_words: Set.of(names), max_leaf_clusters })
+    for name in names[..1_001] { _ = keeping.add("card payment to {name}") }
+
+    expected = 1_001 - max_leaf_clusters
+    if leading.evicted_clusters != expected { panic("100 branches and a leaf should hold shops") }
+    if keeping.evicted_clusters != expected { panic("one leaf should hold the kept words") }
+  }
+}
+
+// It has no digit, so that it can have a branch.
+fn shop_name(number: Int) -> Text {
+  [number / 676, number / 26 % 26, number % 26].map(letter => "{Char(u8('A' + letter))}").join("")
 }
 
 // 10,000 clusters of ten words have a second to be saved and loaded, with any limits.
