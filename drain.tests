@@ -1,10 +1,8 @@
+import ./tests/helpers { Format, digits, summary }
+
 // Adds the messages, and returns the id of each one's cluster.
 fn Miner.ids(edit self, messages: [Str]) -> List<Int> {
   messages.map(message => @add(message).template.cluster_id)
-}
-
-fn Miner.summary(self) -> List<Text> {
-  @clusters().map(cluster => "{cluster.count}: {cluster.template}")
 }
 
 test "the defaults are those in README.md" {
@@ -52,7 +50,7 @@ test "a message comes back exactly after its cluster has widened" {
   var miner = Miner.new()
   messages = ["pay  ann\t5 €\n", " pay ann 7 €", "pay <*> <*> €", "pay bo 5 €\r\n"]
   results = messages.map(message => miner.add(message))
-  expect miner.summary() == ["4: pay <*> <*> €"]
+  expect summary(miner.clusters()) == ["1 x4: pay <*> <*> €"]
   for index, mined in results {
     expect mined.template.fill(mined.parameters) == messages[index]
   }
@@ -98,11 +96,11 @@ test "a marked word is a slot from the first message on" {
   var miner = Miner.new(Settings { threshold: 1.0, is_variable: has_digit })
   expect miner.add("took 12 ms").parameters.values == ["12"]
   expect miner.add("took 7 ms").change == :unchanged
-  expect miner.summary() == ["2: took <*> ms"]
+  expect summary(miner.clusters()) == ["1 x2: took <*> ms"]
 }
 
 test "marked words don't make different messages alike" {
-  var miner = Miner.new(Settings { is_variable: has_digit })
+  var miner = Miner.new(digits())
   expect miner.ids(["06:00 41 7 disk full", "06:00 41 7 link down", "1 2 3 4 5"]) == [1, 2, 3]
 }
 
@@ -125,13 +123,13 @@ test "messages with different leading words are kept apart" {
 test "a leading word with a digit can become a slot" {
   var miner = Miner.new()
   expect miner.ids(["web01 has started", "web02 has started"]) == [1, 1]
-  expect miner.summary() == ["2: <*> has started"]
+  expect summary(miner.clusters()) == ["1 x2: <*> has started"]
 }
 
 test "leading words beyond the limit on branches can become a slot" {
   var miner = Miner.new(Settings { max_branches: 1 })
   expect miner.ids(["ann logged in", "bo logged in", "cy logged in"]) == [1, 2, 2]
-  expect miner.summary() == ["1: ann logged in", "2: <*> logged in"]
+  expect summary(miner.clusters()) == ["1 x1: ann logged in", "2 x2: <*> logged in"]
 }
 
 test "the cluster that has waited longest for a message is evicted" {
@@ -140,7 +138,7 @@ test "the cluster that has waited longest for a message is evicted" {
 
   evicted = miner.add("c x").evicted else panic("the miner was full")
   expect "{evicted.template}" == "b <*>" and evicted.count == 2
-  expect miner.summary() == ["2: a x", "1: c x"] and miner.cluster(2) is none
+  expect summary(miner.clusters()) == ["1 x2: a x", "3 x1: c x"] and miner.cluster(2) is none
   expect miner.evicted_clusters == 1 and miner.evicted_messages == 2 and miner.messages_seen == 5
 }
 
@@ -168,7 +166,8 @@ test "a full leaf evicts its own stalest cluster, and no other" {
   max_clusters = each(3, 100)
   var miner = Miner.new(Settings { max_clusters, max_leaf_clusters: 2, threshold: 1.0 })
   expect miner.ids(["b x", "a x", "a y", "a x", "a z"]) == [1, 2, 3, 2, 4]
-  expect miner.summary() == ["1: b x", "2: a x", "1: a z"] and miner.evicted_clusters == 1
+  expect summary(miner.clusters()) == ["1 x1: b x", "2 x2: a x", "4 x1: a z"]
+  expect miner.evicted_clusters == 1
 }
 
 test "the largest settings cost nothing until they're used" {
@@ -184,28 +183,28 @@ test "the largest settings cost nothing until they're used" {
 }
 
 test "messages of one length that have only marked words share a cluster" {
-  var miner = Miner.new(Settings { is_variable: has_digit })
+  var miner = Miner.new(digits())
   expect miner.ids(["eth0:down err=5", "12.40 2027-01-06"]) == [1, 1]
 }
 
 test "a wildcard takes in a leading word that looks fixed, if it was there first" {
   shop = "7ELEVEN CARD PAYMENT 3.00"
   refund = "REFUND CARD PAYMENT 3.00"
-  var miner = Miner.new(Settings { is_variable: has_digit })
+  var miner = Miner.new(digits())
   expect miner.ids([shop, refund]) == [1, 1]
 
-  miner = Miner.new(Settings { is_variable: has_digit })
+  miner = Miner.new(digits())
   expect miner.ids([refund, shop]) == [1, 2]
 }
 
 test "clusters that print the same aren't merged" {
-  var miner = Miner.new(Settings { is_variable: has_digit })
+  var miner = Miner.new(digits())
   expect miner.ids(["paid 1 ann", "paid bo 2", "paid 3 cy", "paid di 4"]) == [1, 2, 1, 2]
-  expect miner.summary() == ["2: paid <*> <*>", "2: paid <*> <*>"]
+  expect summary(miner.clusters()) == ["1 x2: paid <*> <*>", "2 x2: paid <*> <*>"]
 }
 
 test "a lookup has parameters only if the template would be unchanged" {
-  var miner = Miner.new(Settings { is_variable: has_digit })
+  var miner = Miner.new(digits())
   template = miner.add("took 12 ms").template
   cluster = Cluster { template, count: 1 }
 
@@ -227,7 +226,7 @@ test "a lookup doesn't keep a cluster from being evicted" {
 
 // A save of "PAID IN 500.00", edited so that its cluster has had this many messages.
 fn paid_in(count: Int) -> Save {
-  var miner = Miner.new(Settings { is_variable: has_digit })
+  var miner = Miner.new(digits())
   _ = miner.add("PAID IN 500.00")
   var saved = miner.to_save()
   saved.messages_seen = count
@@ -235,10 +234,11 @@ fn paid_in(count: Int) -> Save {
   saved
 }
 
-fn load_as(saved: Save, is_json: Bool) -> Miner fails LoadError {
-  settings = Settings { is_variable: has_digit }
-  if is_json { return Miner.load_json(saved.to_json(), settings).miner }
-  Miner.load_bytes(saved.to_bytes(), settings).miner
+fn written(saved: Save, format: Format) -> List<u8> {
+  match format {
+    :json => saved.to_json().into_bytes()
+    :bytes => saved.to_bytes()
+  }
 }
 
 test "a save with more than 10^18 messages is refused, whether they're live or evicted" {
@@ -253,12 +253,14 @@ test "a save with more than 10^18 messages is refused, whether they're live or e
 
   saved = each(paid_in(seen), mostly_evicted)
   expect saved.check() succeeds
-  expect load_as(saved, each(true, false)) fails :full_counter
+  format = each(Format.all)
+  expect helpers.load(written(saved, format), format, digits()) fails :full_counter
 }
 
 test "a save with 10^18 messages loads and counts on, but then its own save is refused" {
-  is_json = each(true, false)
-  var miner = load_as(paid_in(1_000_000_000_000_000_000), is_json)
+  format = each(Format.all)
+  var miner =
+    helpers.load(written(paid_in(1_000_000_000_000_000_000), format), format, digits()).miner
   for message in ["PAID IN 1.00", "PAID IN 2.00"] {
     mined = miner.add(message)
     expect mined.template.cluster_id == 1 and mined.change == :unchanged
@@ -266,15 +268,27 @@ test "a save with 10^18 messages loads and counts on, but then its own save is r
 
   expect miner.cluster(1)?.count == 1_000_000_000_000_000_002
   expect miner.messages_seen == 1_000_000_000_000_000_002
-  expect load_as(miner.to_save(), is_json) fails :full_counter
+  expect helpers.load(written(miner.to_save(), format), format, digits()) fails :full_counter
 }
 
 test "a save with another fault only has no room to count if it's over the limit" {
-  is_json = each(true, false)
+  format = each(Format.all)
   limit = 1_000_000_000_000_000_000
-  expect load_as(Save { ..paid_in(1), messages_seen: limit + 1 }, is_json) fails :full_counter
-  expect load_as(Save { ..paid_in(1), messages_seen: limit }, is_json) fails :wrong_counts
-  expect load_as(Save { ..paid_in(1), next_id: Int.max_value() }, is_json) fails :wrong_next_id(_)
+  expect helpers.load(
+    written(Save { ..paid_in(1), messages_seen: limit + 1 }, format),
+    format,
+    digits(),
+  ) fails :full_counter
+  expect helpers.load(
+    written(Save { ..paid_in(1), messages_seen: limit }, format),
+    format,
+    digits(),
+  ) fails :wrong_counts
+  expect helpers.load(
+    written(Save { ..paid_in(1), next_id: Int.max_value() }, format),
+    format,
+    digits(),
+  ) fails :wrong_next_id(_)
 }
 
 test "a number that's too large for an Int can't be read as a save" {

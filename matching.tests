@@ -1,5 +1,5 @@
 // A word that starts with # is marked.
-fn words(message: Str) -> List<Word> {
+pub fn words(message: Str) -> List<Word> {
   message.words().map(text => Word { text, is_marked: text.starts_with("#") })
 }
 

@@ -1,7 +1,4 @@
-// A word that starts with # is marked.
-fn words(message: Str) -> List<Word> {
-  message.words().map(text => Word { text, is_marked: text.starts_with("#") })
-}
+import ./matching { words }
 
 fn Tree.put(edit self, message: Str, cluster_id: Int) -> ignorable NodeId {
   leaf = @grow_leaf(words(message))

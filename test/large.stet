@@ -1,7 +1,8 @@
 // Runs the miner at sizes that the generated tests don't reach.
 
-import drain { Loaded, Miner, Settings }
+import drain { Miner, Settings }
 import random
+import ../tests/helpers { Format, digits, reloaded, shop_name }
 
 fn main() {
   long_stream()
@@ -15,7 +16,7 @@ fn main() {
 
 // Half of the messages have one of 50 wordings. The rest are noise, which keeps forcing evictions.
 fn long_stream() {
-  var miner = Miner.new(Settings { is_variable: drain.has_digit, max_clusters: 500 })
+  var miner = Miner.new(Settings { ..digits(), max_clusters: 500 })
   var rng = random.new(1), evicted = 0
   for index in 0..500_000 {
     message = if index % 2 == 0 { job_message(index / 2 % 50, index) } else { noise(edit rng) }
@@ -58,8 +59,8 @@ fn long_message() {
 
   // This save has a key for each of the million levels.
   _ = miner.add(start)
-  for is_json in [true, false] {
-    loaded = reloaded(miner, is_json, copy miner.settings).miner
+  for format in Format.all {
+    loaded = reloaded(miner, format, copy miner.settings).miner
     if loaded.look_up(start)?.cluster != miner.clusters()[0] { panic("the long cluster was lost") }
   }
 }
@@ -83,7 +84,7 @@ fn default_limits() {
 fn full_leaves() {
   names = List.filled_by(1_101, shop_name)
   for max_leaf_clusters in [1_000, 1_001] {
-    var leading = Miner.new(Settings { is_variable: drain.has_digit, max_leaf_clusters })
+    var leading = Miner.new(Settings { ..digits(), max_leaf_clusters })
     for name in names { _ = leading.add("{name} 12.40") }
     var keeping = Miner.new(Settings { kept_words: Set.of(names), max_leaf_clusters })
     for name in names[..1_001] { _ = keeping.add("card payment to {name}") }
@@ -94,20 +95,15 @@ fn full_leaves() {
   }
 }
 
-// It has no digit, so that it can have a branch.
-fn shop_name(number: Int) -> Text {
-  [number / 676, number / 26 % 26, number % 26].map(letter => "{Char(u8('A' + letter))}").join("")
-}
-
 // 10,000 clusters of ten words have a second to be saved and loaded, with any limits.
 fn full_save() {
   var miner = Miner.new(Settings { threshold: 1.0, max_leaf_clusters: 10_000 })
   for index in 0..10_000 { _ = miner.add("word{index} ".repeat(10)) }
 
-  for is_json in [true, false] {
+  for format in Format.all {
     for max_leaf_clusters in [10_000, 5_000, 1] {
       started = Clock.monotonic()
-      loaded = reloaded(miner, is_json, Settings { threshold: 1.0, max_leaf_clusters })
+      loaded = reloaded(miner, format, Settings { threshold: 1.0, max_leaf_clusters })
       if Clock.monotonic() - started > 1s { panic("saving and loading took over a second") }
 
       // Each first word has a digit, so they're all in one leaf.
@@ -121,9 +117,9 @@ fn full_save() {
 fn many_kept_words() {
   kept_words = Set.of(List.filled_by(1_000_000, index => "shop{index}"))
   var miner = Miner.new(Settings { kept_words })
-  for is_json in [true, false] {
+  for format in Format.all {
     for index in 0..5_000 { _ = miner.add("card payment {index} to shop{index % 1_000}") }
-    miner = reloaded(miner, is_json, copy miner.settings).miner
+    miner = reloaded(miner, format, copy miner.settings).miner
   }
 
   if miner.clusters().count(cluster => cluster.count == 10) != 1_000 {
@@ -139,9 +135,4 @@ fn kept_last_word() {
   start = "word ".repeat(1_000_000)
   ids = ["up", "down", "slow", "down"].map(last => miner.add("{start}{last}").template.cluster_id)
   if ids != [1, 2, 1, 2] { panic("the kept word should have its own cluster") }
-}
-
-fn reloaded(miner: Miner, is_json: Bool, take settings: Settings) -> Loaded {
-  if is_json { return Miner.load_json(miner.save_json(), settings) }
-  Miner.load_bytes(miner.save_bytes(), settings)
 }

@@ -1,22 +1,6 @@
-// What the tests of saves and restarts have in common.
+// The shared helpers that only tests need.
 
-import drain { Cluster, LoadError, Loaded, Miner, Settings }
-
-pub type Format = json | bytes
-
-pub fn save(miner: Miner, format: Format) -> List<u8> {
-  match format {
-    :json => miner.save_json().into_bytes()
-    :bytes => miner.save_bytes()
-  }
-}
-
-pub fn load(saved: [u8], format: Format, settings: Settings) -> Loaded fails LoadError {
-  match format {
-    :json => Miner.load_json(saved, settings)
-    :bytes => Miner.load_bytes(saved, settings)
-  }
-}
+import drain { Cluster }
 
 pub fn summary(clusters: [Cluster]) -> List<Text> {
   clusters.map(each => "{each.template.cluster_id} x{each.count}: {each.template}")
@@ -28,4 +12,9 @@ pub fn trained(settings: Settings, messages: [Str]) -> Miner {
   miner
 }
 
-pub fn digits() -> Settings { Settings { is_variable: drain.has_digit } }
+// Reloads the miner with settings that have room for all of its clusters.
+pub fn restarted(miner: Miner, format: Format, settings: Settings) -> Miner {
+  loaded = reloaded(miner, format, settings)
+  expect loaded.evicted.is_empty()
+  loaded.miner
+}

@@ -1,12 +1,11 @@
 // Names the words that matter, as a program that imports the package would.
 
 import drain { Miner, Settings }
+import ./helpers { digits }
 
 fn keeping(words: [Text], take settings: Settings = Settings {}) -> Miner {
   Miner.new(Settings { ..settings, kept_words: Set.of(words) })
 }
-
-fn digits() -> Settings { Settings { is_variable: drain.has_digit } }
 
 // Adds a message, and says what happened to which template.
 fn add(edit miner: Miner, message: Str) -> Text {

@@ -1,8 +1,9 @@
 // Compares the miner with a slow, plain version that has no tree and shares none of its code, and
 // checks the package's promises after every message.
 
-import drain { Change, Loaded, Mined, Miner, Settings }
+import drain { Change, Mined, Miner, Settings }
 import random
+import ./helpers { Format, reloaded, restarted }
 
 // In the model, a learned slot is written * and a marked one #. No message has those as words.
 // `path` has the leading words that the cluster was filed under, with * for the wildcard.
@@ -203,11 +204,6 @@ fn add_to_both(edit miner: Miner, edit model: Model, message: Str) {
     == model.groups.sorted_by(group => group.id).map(group => group.text())
 }
 
-fn reloaded(miner: Miner, is_json: Bool, settings: Settings) -> Loaded {
-  if is_json { return Miner.load_json(miner.save_json(), settings) }
-  Miner.load_bytes(miner.save_bytes(), settings)
-}
-
 test "the miner agrees with the model through loads with other settings" (
   options: Options,
   seed: u64,
@@ -228,7 +224,7 @@ test "the miner agrees with the model through loads with other settings" (
     }
 
     marked = model.groups.flat_map(group => group.tokens.filter(word => is_marked(word, marks)))
-    loaded = reloaded(miner, index % 2 == 0, next.settings(marks)) catch e {
+    loaded = reloaded(miner, Format.all[index % 2], next.settings(marks)) catch e {
       expect e is :marked_word(word) and marked.has(word)
       continue
     }
@@ -249,17 +245,15 @@ test "saving and loading changes no later answer" (
   max_words: Small,
   gap: Small,
 ) {
-  var steady = Miner.new(options.settings()), restarted = Miner.new(options.settings())
+  var steady = Miner.new(options.settings()), stopped = Miner.new(options.settings())
   for index, message in stream(seed, max_words) {
     if index % (gap * gap) == 0 {
-      loaded = reloaded(restarted, index / (gap * gap) % 2 == 0, options.settings())
-      expect loaded.evicted.is_empty()
-      restarted = loaded.miner
+      stopped = restarted(stopped, Format.all[index / (gap * gap) % 2], options.settings())
     }
 
-    expect restarted.look_up(message) == steady.look_up(message)
-    expect restarted.add(message) == steady.add(message)
-    expect restarted.save_bytes() == steady.save_bytes()
+    expect stopped.look_up(message) == steady.look_up(message)
+    expect stopped.add(message) == steady.add(message)
+    expect stopped.save_bytes() == steady.save_bytes()
   }
 }
 

@@ -4,14 +4,7 @@ import bytes
 import codec
 import drain { Loaded, Miner, Settings }
 import json
-import ./helpers { Format, digits, load, save, summary, trained }
-
-// Saves the miner, and loads it with settings that have room for all of its clusters.
-fn restarted(miner: Miner, format: Format, settings: Settings) -> Miner {
-  loaded = load(save(miner, format), format, settings)
-  expect loaded.evicted.is_empty()
-  loaded.miner
-}
+import ./helpers { Format, digits, load, restarted, save, summary, trained }
 
 // What the caller is told, or none if the save loads.
 fn refusal(saved: [u8], format: Format, settings: Settings) -> Text? {

@@ -2,8 +2,9 @@
 
 import bytes { Bytes }
 import codec
-import drain { Miner, Parameters, Settings, Template }
+import drain { Miner, Parameters, Template }
 import json { Json }
+import ./helpers { digits }
 
 data Record { template: Template, parameters: Parameters }
 
@@ -13,7 +14,7 @@ Record is Bytes
 const message: Str = " <*> took\t12 ms\n"
 
 fn record() -> Record {
-  var miner = Miner.new(Settings { is_variable: drain.has_digit })
+  var miner = Miner.new(digits())
   _ = miner.add("<*> took 3 s")
   mined = miner.add(message)
   Record { template: mined.template, parameters: mined.parameters }
