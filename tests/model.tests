@@ -1,9 +1,9 @@
-// Compares the miner with a slow, plain version that has no tree and shares none of its code, and
-// checks the package's promises after every message.
+// Compares the miner with a slow, plain version that has no tree and shares none of its code.
 
-import drain { Change, Mined, Miner, Settings }
+import drain { Change, Miner }
 import random
-import ./helpers { Format, reloaded, restarted }
+import ./helpers { Format, reloaded }
+import ./streams { Marks, Options, Small, is_marked, keepable, stream }
 
 // In the model, a learned slot is written * and a marked one #. No message has those as words.
 // `path` has the leading words that the cluster was filed under, with * for the wildcard.
@@ -13,54 +13,6 @@ type Outcome { group: Group, change: Change, evicted: Group? }
 
 // The groups are in the order of their latest messages.
 type Model { options: Options, marks: Marks = :dollars, groups: List<Group> = [], created: Int = 0 }
-
-type Small = Int where 1 <= it <= 6
-type Depth = Int where 0 <= it <= 3
-type Tenths = Int where 0 <= it <= 10
-type Picks = Int where 0 <= it < 1 << keepable.size
-
-// "$1" is usually marked as well, and so is "é" after some loads. The last two aren't words.
-const keepable: List<Text> = ["a", "b", "é", "<*>", "x7", "$1", "", "a a"]
-
-type Options {
-  tenths: Tenths,
-  max_clusters: Small,
-  max_leaf_clusters: Small,
-  max_branches: Small,
-  leading_words: Depth,
-  is_keeping: Bool,
-
-  // This has a bit for each entry of `keepable`.
-  kept_picks: Picks,
-}
-
-fn Options.kept_words(self) -> List<Text> {
-  var kept = List<Text>()
-  for bit, word in keepable {
-    if @is_keeping and ((@kept_picks >> bit) & 1) == 1 { kept.push(word) }
-  }
-
-  kept
-}
-
-// Which words are marked. Only a load can change that.
-type Marks = nothing | dollars | dollars_and_accents
-
-fn is_marked(word: Str, marks: Marks) -> Bool {
-  marks != :nothing and word.starts_with("$") or marks == :dollars_and_accents and word == "é"
-}
-
-fn Options.settings(self, marks: Marks = :dollars) -> Settings {
-  Settings {
-    threshold: F64(@tenths) / 10.0,
-    is_variable: is_marked(_, marks),
-    max_clusters: @max_clusters,
-    max_leaf_clusters: @max_leaf_clusters,
-    max_branches: @max_branches,
-    leading_words: @leading_words,
-    kept_words: Set.of(@kept_words()),
-  }
-}
 
 // The similarity in sixtieths, which is exact for up to six words.
 fn Group.similarity(self, words: [Text]) -> Int {
@@ -118,12 +70,8 @@ fn Model.create(edit self, words: [Text]) -> Outcome {
   for i, word in words.first_items(@options.leading_words) {
     keys = Set.of(below.map(group => group.path[i]).filter(key => key != "*"))
     has_room = keys.has(word) or keys.size < @options.max_branches
-    key: Text = if word == "#" or word.has('7') or word.has('1') or not has_room {
-      "*"
-    } else {
-      word
-    }
-
+    has_digit = "0123456789".bytes.any(digit => word.bytes.has(digit))
+    key: Text = if word == "#" or has_digit or not has_room { "*" } else { word }
     below.retain(group => group.path[i] == key)
     path.push(key)
   }
@@ -168,24 +116,6 @@ fn text_of(cluster: drain.Cluster) -> Text {
   })
 
   "{template.cluster_id} v{template.version} x{cluster.count}: {tokens.join(" ")}"
-}
-
-// The words are few, so that messages often overlap.
-const vocabulary: List<Text> = ["a", "a", "a", "b", "b", "é", "<*>", "x7", "$1", "$x"]
-const gaps: List<Text> = [" ", " ", " ", " ", "  ", "\t", "\r\n"]
-
-fn stream(seed: u64, max_words: Small) -> List<Text> {
-  var rng = random.new(seed)
-  List.filled_by(150, _ => {
-    var message = ""
-    word_count = if rng.below(3) == 0 { rng.below(max_words + 1) } else { max_words }
-    for position in 0..=word_count {
-      if 0 < position < word_count or rng.below(5) == 0 { message.add(gaps[rng.below(gaps.size)]) }
-      if position < word_count { message.add(vocabulary[rng.below(vocabulary.size)]) }
-    }
-
-    message
-  })
 }
 
 test "the miner agrees with the model" (options: Options, seed: u64, max_words: Small) {
@@ -236,106 +166,4 @@ test "the miner agrees with the model through loads with other settings" (
     expect miner.evicted_clusters == model.created - model.groups.size
     expect miner.evicted_messages == index + 1 - model.groups.sum(group => group.count)
   }
-}
-
-// A restart after every message would hide a fault that only shows a few messages later.
-test "saving and loading changes no later answer" (
-  options: Options,
-  seed: u64,
-  max_words: Small,
-  gap: Small,
-) {
-  var steady = Miner.new(options.settings()), stopped = Miner.new(options.settings())
-  for index, message in stream(seed, max_words) {
-    if index % (gap * gap) == 0 {
-      stopped = restarted(stopped, Format.all[index / (gap * gap) % 2], options.settings())
-    }
-
-    expect stopped.look_up(message) == steady.look_up(message)
-    expect stopped.add(message) == steady.add(message)
-    expect stopped.save_bytes() == steady.save_bytes()
-  }
-}
-
-test "the limits hold and the counts add up" (options: Options, seed: u64, max_words: Small) {
-  var miner = Miner.new(options.settings()), evicted = List<drain.Cluster>()
-  for index, message in stream(seed, max_words) {
-    if miner.add(message).evicted is some(cluster) { evicted.push(cluster) }
-    live = miner.clusters()
-    expect live.size <= options.max_clusters
-    expect (live + evicted).sum(cluster => cluster.count) == index + 1
-    expect miner.messages_seen == index + 1 and miner.evicted_clusters == evicted.size
-    expect miner.evicted_messages == evicted.sum(cluster => cluster.count)
-  }
-}
-
-test "every message is restored from templates that are stored once" (
-  options: Options,
-  seed: u64,
-  max_words: Small,
-) {
-  messages = stream(seed, max_words)
-  var miner = Miner.new(options.settings()), templates = Map<(Int, Int), drain.Template>()
-  records = messages.map(message => {
-    mined = miner.add(message)
-    key = (mined.template.cluster_id, mined.template.version)
-    expect templates.has(key) == (mined.change == :unchanged)
-    if mined.change != :unchanged { templates[key] = mined.template }
-    (key, mined.parameters)
-  })
-
-  expect records.map(((key, parameters)) => templates[key].fill(parameters)) == messages
-}
-
-test "a repeated message makes no new cluster while its last one lives" (
-  options: Options,
-  seed: u64,
-  max_words: Small,
-) {
-  var miner = Miner.new(options.settings()), homes = Map<Text, Int>()
-  for message in stream(seed, max_words) {
-    has_home = homes.get(message) is some(id) and miner.cluster(id) is not none
-    mined = miner.add(message)
-    expect not (has_home and mined.change == :created)
-    homes[message] = mined.template.cluster_id
-  }
-}
-
-test "a lookup agrees with adding" (options: Options, seed: u64, max_words: Small) {
-  var miner = Miner.new(options.settings())
-  for message in stream(seed, max_words) {
-    found = miner.look_up(message)
-    clusters = miner.clusters()
-    mined = miner.add(message)
-    expect found?.cluster
-      == clusters
-        .filter(cluster => cluster.template.cluster_id == mined.template.cluster_id)
-        .first()
-    expect (found is none) == (mined.change == :created)
-    expect found?.parameters == if mined.change == :unchanged { mined.parameters } else { none }
-  }
-}
-
-fn mine(options: Options, messages: [Text]) -> List<Mined> {
-  var miner = Miner.new(options.settings())
-  messages.map(message => miner.add(message))
-}
-
-test "a replay gives the same results" (options: Options, seed: u64, max_words: Small) {
-  messages = stream(seed, max_words)
-  expect mine(options, messages) == mine(options, messages)
-}
-
-test "a replay gives the same save" (options: Options, seed: u64, max_words: Small) {
-  var miner = Miner.new(options.settings()), replay = Miner.new(options.settings())
-  for message in stream(seed, max_words) {
-    _ = miner.add(message)
-    _ = replay.add(message)
-  }
-
-  expect miner.save_json() == replay.save_json() and miner.save_bytes() == replay.save_bytes()
-}
-
-test "any texts come back exactly" (options: Options, messages: List<Text>) {
-  expect mine(options, messages).map(mined => mined.template.fill(mined.parameters)) == messages
 }
