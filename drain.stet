@@ -11,7 +11,7 @@ import ./counter { increment }
 import ./layout
 import ./matching { Word }
 import ./recency { Recency }
-import ./save { Save, SavedCluster }
+import ./save_format { Save, SavedCluster }
 import ./template
 import ./tree { NodeId, NodePath, Tree }
 
@@ -20,7 +20,7 @@ pub type Token = template.Token
 pub type Origin = template.Origin
 pub type Parameters = template.Parameters
 pub type FillError = template.FillError
-pub type LoadError = save.LoadError
+pub type LoadError = save_format.LoadError
 pub type Limit = tree.Limit
 
 pub type Similarity = F64 where 0.0 <= it <= 1.0
@@ -102,7 +102,7 @@ pub type Miner {
   claim 0 <= @evicted_clusters <= @evicted_messages
     and (@evicted_clusters == 0) == (@evicted_messages == 0)
   claim every id, entry in @live {
-    id >= 1 and save.is_reachable(entry.cluster.template, entry.cluster.count)
+    id >= 1 and save_format.is_reachable(entry.cluster.template, entry.cluster.count)
   }
 
   // The tree and the eviction order have just the live clusters, and every node leads to one.
@@ -526,7 +526,7 @@ spec fn tree_agrees(tree: Tree, live: Map<Int, Entry>) -> Bool {
 
 // The path is for the template's length, and each key in it is a wildcard or the fixed word.
 spec fn path_suits(path: NodePath, tokens: [Token], leading_words: Int) -> Bool {
-  path.word_count == tokens.size and save.keys_fit(path.keys, tokens, leading_words)
+  path.word_count == tokens.size and save_format.keys_fit(path.keys, tokens, leading_words)
 }
 
 // The eviction order has each live cluster, and nothing else.

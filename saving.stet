@@ -62,7 +62,7 @@ internal fn Miner.to_save(self) -> Save {
     invariant clusters.sum(each => each.count) == entries[..done].sum(each => each.cluster.count)
     invariant every i, each in clusters {
       is_saved_as(entries[i].cluster, each)
-        and save.keys_fit(each.keys, each.template.tokens.value, @settings.leading_words)
+        and save_format.keys_fit(each.keys, each.template.tokens.value, @settings.leading_words)
     }
 
     cluster = entry.cluster
@@ -149,7 +149,7 @@ fn refile(clusters: [SavedCluster], edit tree: Tree, max_clusters: Limit) -> Ref
   proved require tree.listed_count() == 0 and every id: NodeId { not tree.has_node(id) }
   proved require clusters.all_distinct(each => each.template.cluster_id)
   proved require every each in clusters {
-    save.keys_fit(each.keys, each.template.tokens.value, tree.leading_words)
+    save_format.keys_fit(each.keys, each.template.tokens.value, tree.leading_words)
   }
 
   claim succeeds or fails :too_many_branches
