@@ -277,7 +277,7 @@ numbers or other input, and that saving and looking up can't change the miner.
   the same candidates and the same order of eviction. It's compared with a miner that never stopped.
 - After a crash, adding the later messages again gives them the same ids and versions.
 - The steps under "After a crash" leave each evicted cluster in the store once, and none that's live.
-  A caller that follows them is crashed between its writes, in restarts too (tests/crash.tests).
+  A caller that follows them is crashed between its writes, in restarts too (tests/saves/crash.tests).
 - Which clusters a load with lower limits evicts, and their order. These are compared with the model.
 - Which error a bad save gives.
 - A replay gives the same results, and the same save.

@@ -1,4 +1,4 @@
-import ./tests/helpers { Format, digits, summary }
+import ./tests/helpers { digits, summary }
 
 // Adds the messages, and returns the id of each one's cluster.
 fn Miner.ids(edit self, messages: [Str]) -> List<Int> {
@@ -222,76 +222,4 @@ test "a lookup doesn't keep a cluster from being evicted" {
   expect miner.ids(["a x", "b x"]) == [1, 2]
   expect miner.look_up("a x")?.cluster == miner.cluster(1)
   expect miner.add("c x").evicted?.template.cluster_id == 1 and miner.messages_seen == 3
-}
-
-// A save of "PAID IN 500.00", edited so that its cluster has had this many messages.
-fn paid_in(count: Int) -> Save {
-  var miner = Miner.new(digits())
-  _ = miner.add("PAID IN 500.00")
-  var saved = miner.to_save()
-  saved.messages_seen = count
-  saved.clusters[0].count = count
-  saved
-}
-
-fn written(saved: Save, format: Format) -> List<u8> {
-  match format {
-    :json => saved.to_json().into_bytes()
-    :bytes => saved.to_bytes()
-  }
-}
-
-test "a save with more than 10^18 messages is refused, whether they're live or evicted" {
-  seen = each(9_223_372_036_854_775_806, 1_000_000_000_000_000_001, Int.max_value())
-  mostly_evicted = Save {
-    ..paid_in(1),
-    messages_seen: seen,
-    evicted_clusters: 1,
-    evicted_messages: seen - 1,
-    next_id: 3,
-  }
-
-  saved = each(paid_in(seen), mostly_evicted)
-  expect saved.check() succeeds
-  format = each(Format.all)
-  expect helpers.load(written(saved, format), format, digits()) fails :full_counter
-}
-
-test "a save with 10^18 messages loads and counts on, but then its own save is refused" {
-  format = each(Format.all)
-  var miner =
-    helpers.load(written(paid_in(1_000_000_000_000_000_000), format), format, digits()).miner
-  for message in ["PAID IN 1.00", "PAID IN 2.00"] {
-    mined = miner.add(message)
-    expect mined.template.cluster_id == 1 and mined.change == :unchanged
-  }
-
-  expect miner.cluster(1)?.count == 1_000_000_000_000_000_002
-  expect miner.messages_seen == 1_000_000_000_000_000_002
-  expect helpers.load(written(miner.to_save(), format), format, digits()) fails :full_counter
-}
-
-test "a save with another fault only has no room to count if it's over the limit" {
-  format = each(Format.all)
-  limit = 1_000_000_000_000_000_000
-  expect helpers.load(
-    written(Save { ..paid_in(1), messages_seen: limit + 1 }, format),
-    format,
-    digits(),
-  ) fails :full_counter
-  expect helpers.load(
-    written(Save { ..paid_in(1), messages_seen: limit }, format),
-    format,
-    digits(),
-  ) fails :wrong_counts
-  expect helpers.load(
-    written(Save { ..paid_in(1), next_id: Int.max_value() }, format),
-    format,
-    digits(),
-  ) fails :wrong_next_id(_)
-}
-
-test "a number that's too large for an Int can't be read as a save" {
-  edited = paid_in(Int.max_value()).to_json().replace("{Int.max_value()}", "9223372036854775808")
-  expect Miner.load_json(edited, Settings {}) fails :not_a_save(_)
 }

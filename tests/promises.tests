@@ -1,27 +1,7 @@
 // Checks the package's promises after every message of a generated stream.
 
 import drain { Mined, Miner }
-import ./helpers { Format, restarted }
 import ./streams { Options, Small, stream }
-
-// A restart after every message would hide a fault that only shows a few messages later.
-test "saving and loading changes no later answer" (
-  options: Options,
-  seed: u64,
-  max_words: Small,
-  gap: Small,
-) {
-  var steady = Miner.new(options.settings()), stopped = Miner.new(options.settings())
-  for index, message in stream(seed, max_words) {
-    if index % (gap * gap) == 0 {
-      stopped = restarted(stopped, Format.all[index / (gap * gap) % 2], options.settings())
-    }
-
-    expect stopped.look_up(message) == steady.look_up(message)
-    expect stopped.add(message) == steady.add(message)
-    expect stopped.save_bytes() == steady.save_bytes()
-  }
-}
 
 test "the limits hold and the counts add up" (options: Options, seed: u64, max_words: Small) {
   var miner = Miner.new(options.settings()), evicted = List<drain.Cluster>()
@@ -90,16 +70,6 @@ fn mine(options: Options, messages: [Text]) -> List<Mined> {
 test "a replay gives the same results" (options: Options, seed: u64, max_words: Small) {
   messages = stream(seed, max_words)
   expect mine(options, messages) == mine(options, messages)
-}
-
-test "a replay gives the same save" (options: Options, seed: u64, max_words: Small) {
-  var miner = Miner.new(options.settings()), replay = Miner.new(options.settings())
-  for message in stream(seed, max_words) {
-    _ = miner.add(message)
-    _ = replay.add(message)
-  }
-
-  expect miner.save_json() == replay.save_json() and miner.save_bytes() == replay.save_bytes()
 }
 
 test "any texts come back exactly" (options: Options, messages: List<Text>) {

@@ -3,7 +3,7 @@
 
 import drain { Cluster, Mined, Miner, Parameters, Settings, Template }
 import random
-import ./helpers { Format, digits, load, save, summary }
+import ../helpers { Format, digits, load, save, summary, trained }
 
 // A stored message, which names its template.
 type Record { cluster_id: Int, version: Int, parameters: Parameters }
@@ -215,4 +215,20 @@ test "whatever the crashes and changes of settings, each message is counted once
     store = crashes[rng.below(crashes.size)]
     sent.truncate(store.records.size)
   }
+}
+
+test "after a crash, the messages since the last save get the same ids and versions again" {
+  format = each(Format.all)
+  settings = Settings { ..digits(), max_clusters: 2 }
+  messages = ["paid ann 5", "disk full", "paid bo 7", "reboot", "disk full", "disk  gone"]
+  saved = save(trained(settings, messages[..each(0..=messages.size)]), format)
+  var crashed = Miner.new(settings)
+  store = messages.map(message => crashed.add(message))
+
+  var miner = load(saved, format, settings).miner
+  for mined in store[miner.messages_seen..] {
+    expect miner.add(mined.template.fill(mined.parameters)) == mined
+  }
+
+  expect save(miner, format) == save(crashed, format)
 }

@@ -1,0 +1,236 @@
+// Why a save that can be read may still be refused.
+
+import /drain { LoadError, Loaded, Miner, Settings }
+import /save_format { Save }
+import ../helpers { Format, digits, load, restarted, save, trained }
+import ./samples { bank, bank_hex, bank_json, cluster, from_hex, paid_in, refusal, sample }
+
+test "a sound save passes its check" { sample().check() }
+
+test "counts that don't add up are refused" {
+  var saved = sample()
+  wrong = each(Int.min_value(), -1, 0, 1, 7, Int.max_value())
+  match each(0..3) {
+    0 => saved.messages_seen = wrong
+    1 => saved.evicted_messages = wrong
+    else => saved.clusters[0].count = wrong
+  }
+
+  expect saved.check() fails :wrong_counts
+}
+
+test "a cluster with no messages is refused, even if the total is right" {
+  var saved = sample()
+  count = each(-1, 0)
+  saved.clusters[2].count = count
+  saved.clusters[1].count = 3 - count
+  expect saved.check() fails :wrong_counts
+}
+
+test "counts whose sum would wrap around to the total are refused" {
+  var saved = sample()
+  saved.clusters[0].count = Int.max_value()
+  saved.clusters[1].count = Int.max_value()
+  saved.clusters[2].count = 8
+  expect saved.check() fails :wrong_counts
+}
+
+test "evicted clusters and evicted messages have to agree" {
+  evicted_clusters = each(Int.min_value(), -1, 0, 4, Int.max_value())
+  expect Save { ..sample(), evicted_clusters }.check() fails :wrong_counts
+}
+
+test "one id twice is refused" {
+  var saved = sample()
+  saved.clusters[2].template.cluster_id = 4
+  expect saved.check() fails LoadError.repeated_id(4)
+}
+
+test "an id that the miner hasn't issued is refused" {
+  var saved = sample()
+  id = each(Int.min_value(), 0, 6, Int.max_value())
+  saved.clusters[1].template.cluster_id = id
+  expect saved.check() fails LoadError.unissued_id(id)
+}
+
+// The id 5 went to a cluster that has been evicted.
+expect Save { ..sample(), next_id: each(5, 7, Int.max_value()) }.check() fails :wrong_next_id(_)
+
+test "a fixed word that no message could have is refused" {
+  var saved = sample()
+  word: Text = each("", " ", "A M", "A\tM", "A\n", "\rM", "A\u{c}M")
+  saved.clusters[1].template.tokens = Frozen.of([:slot(:marked), :word("up"), :word(word)])
+  expect saved.check() fails LoadError.not_a_word(word)
+}
+
+test "a version that the cluster can't have reached is refused" {
+  var saved = sample()
+  (index, version) =
+    each((0, 1), (0, 4), (0, Int.max_value()), (1, 0), (1, 2), (1, Int.min_value()))
+  saved.clusters[index].template.version = version
+  id = saved.clusters[index].template.cluster_id
+  expect saved.check() fails LoadError.wrong_version(id)
+}
+
+test "a cluster can't have more versions than messages" {
+  var saved = sample()
+  saved.clusters[0].template.version = 3
+  saved.check()
+
+  saved.clusters[0].count = 2
+  saved.messages_seen = 8
+  expect saved.check() fails LoadError.wrong_version(4)
+}
+
+test "keys that don't fit the template are refused" {
+  var saved = sample()
+  keys: List<List<Text?>> = [[], ["café"], ["café", none, none], ["tea", none], ["café", "x"]]
+  saved.clusters[0].keys = each(keys)
+  expect saved.check() fails LoadError.misfiled(4)
+}
+
+test "a word with a digit can't have a branch" {
+  var saved = sample()
+  saved.clusters[2] = cluster(2, 1, 1, [:word("b7")], ["b7"])
+  expect saved.check() fails LoadError.misfiled(2)
+}
+
+fn written(saved: Save, format: Format) -> List<u8> {
+  match format {
+    :json => saved.to_json().into_bytes()
+    :bytes => saved.to_bytes()
+  }
+}
+
+test "a save with more than 10^18 messages is refused, whether they're live or evicted" {
+  seen = each(9_223_372_036_854_775_806, 1_000_000_000_000_000_001, Int.max_value())
+  var two_live = Save { ..bank().to_save(), messages_seen: seen }
+  two_live.clusters[1].count = seen - 1
+  mostly_evicted = Save {
+    ..paid_in(1),
+    messages_seen: seen,
+    evicted_clusters: 1,
+    evicted_messages: seen - 1,
+    next_id: 3,
+  }
+
+  saved = each(paid_in(seen), two_live, mostly_evicted)
+  expect saved.check() succeeds
+  format = each(Format.all)
+  expect load(written(saved, format), format, digits()) fails :full_counter
+}
+
+test "a save with 10^18 messages loads and counts on, but then its own save is refused" {
+  format = each(Format.all)
+  var miner = load(written(paid_in(1_000_000_000_000_000_000), format), format, digits()).miner
+  for message in ["PAID IN 1.00", "PAID IN 2.00"] {
+    mined = miner.add(message)
+    expect mined.template.cluster_id == 1 and mined.change == :unchanged
+  }
+
+  expect miner.cluster(1)?.count == 1_000_000_000_000_000_002
+  expect miner.messages_seen == 1_000_000_000_000_000_002
+  expect load(written(miner.to_save(), format), format, digits()) fails :full_counter
+}
+
+test "a save with another fault only has no room to count if it's over the limit" {
+  format = each(Format.all)
+  limit = 1_000_000_000_000_000_000
+  expect load(
+    written(Save { ..paid_in(1), messages_seen: limit + 1 }, format),
+    format,
+    digits(),
+  ) fails :full_counter
+  expect load(
+    written(Save { ..paid_in(1), messages_seen: limit }, format),
+    format,
+    digits(),
+  ) fails :wrong_counts
+  expect load(
+    written(Save { ..paid_in(1), next_id: Int.max_value() }, format),
+    format,
+    digits(),
+  ) fails :wrong_next_id(_)
+}
+
+test "settings that don't suit the save are refused, and a new threshold applies" {
+  format = each(Format.all)
+  before = trained(Settings {}, ["error 404 on login"])
+  saved = save(before, format)
+  expect refusal(saved, format, digits())
+    == `is_variable marks "404", which is a saved template's fixed word`
+  expect refusal(saved, format, Settings { leading_words: 2 })
+    == "leading_words has to be 1, as it was in the save"
+  expect refusal(saved, format, Settings { max_branches: each(5, 101) })
+    == "max_branches has to be 100, as it was in the save"
+
+  var miner = restarted(before, format, Settings { threshold: 0.9 })
+  mined = miner.add("error 500 on login")
+  expect mined.change == :created and mined.template.cluster_id == 2
+}
+
+test "a marked word is refused even in a cluster that the load would evict" {
+  format = each(Format.all)
+  saved = save(trained(Settings {}, ["error 404", "reboot"]), format)
+  expect load(saved, format, Settings { ..digits(), max_clusters: 1 }) fails :marked_word("404")
+}
+
+// What the caller is told of the bank's save in each format, once it has been edited.
+fn refusals(in_json: (Str, Str), in_hex: (Str, Str)) -> List<Text?> {
+  [
+    refusal(bank_json.replace(in_json.0, in_json.1), :json, digits()),
+    refusal(from_hex(bank_hex.replace(in_hex.0, in_hex.1)), :bytes, digits()),
+  ]
+}
+
+test "a save that was edited to break a rule is refused, and the error says which" {
+  // In bytes, a cluster's id, version and count come just before its list of keys.
+  expect refusals((`"count":2`, `"count":7`), ("01020261", "01020761"))
+    .all(told => told == "the save's counts don't add up")
+  expect refusals((`"cluster_id":2`, `"cluster_id":1`), ("02010161", "01010161"))
+    .all(told => told == "the save has two clusters with the id 1")
+  expect refusals((`"cluster_id":2`, `"cluster_id":3`), ("02010161", "03010161"))
+    .all(told => told == "the save has a cluster with the id 3, which it hasn't issued yet")
+  expect refusals(("ATM", "A M"), ("41544d", "41204d"))
+    .all(told => told == `the save's fixed word "A M" is empty or has whitespace in it`)
+}
+
+test "a save with too many branches is refused, even if the load would evict their clusters" {
+  saved = trained(Settings {}, ["a x", "b x", "c x"]).save_json()
+  edited = saved.replace(`"max_branches":100`, `"max_branches":2`)
+  settings = Settings { max_branches: 2, max_clusters: each(1, 3) }
+  expect Miner.load_json(edited, settings) fails :too_many_branches
+}
+
+test "whatever loads after a byte has changed keeps the rules" {
+  format = each(Format.all)
+  settings = Settings { ..digits(), leading_words: 2, max_branches: 2, max_clusters: 3 }
+  messages = ["a b c", "a b d", "x7 b", "", "a c 1", "a d 2", "a b c"]
+  saved = save(trained(settings, messages), format)
+  replacements: List<u8> = [0, 1, 2, 3, 4, ' ', 0xe0, '0', '1', '2', '3', '4', '9', '-', 'b']
+  for position in 0..saved.size {
+    for byte in replacements {
+      var damaged = copy saved
+      damaged[position] = byte
+      loaded = load(damaged, format, Settings { ..settings, max_clusters: 2 }) catch _ { continue }
+      expect_rules_kept(loaded, messages)
+    }
+  }
+}
+
+fn expect_rules_kept(take loaded: Loaded, messages: [Str]) {
+  var miner = loaded.miner
+  var ids = Set.of((miner.clusters() + loaded.evicted).map(cluster => cluster.template.cluster_id))
+  for message in messages {
+    mined = miner.add(message)
+    expect mined.template.fill(mined.parameters) == message
+    expect ids.has(mined.template.cluster_id) == (mined.change != :created)
+    ids.add(mined.template.cluster_id)
+
+    live = miner.clusters()
+    expect live.size <= miner.settings.max_clusters
+    expect live.sum(cluster => cluster.count) + miner.evicted_messages == miner.messages_seen
+  }
+
+  _ = restarted(miner, :bytes, miner.settings)
+}
