@@ -162,6 +162,18 @@ test "a cluster under the wildcard is still found once its word has a branch" {
   expect miner.ids(["b y", "b x"]) == [5, 2]
 }
 
+test "a new cluster doesn't get the branch that its own eviction frees" {
+  var miner = Miner.new(Settings { max_clusters: 1, max_branches: 1 })
+  _ = miner.add("ann logged in")
+  bo = miner.add("bo logged in")
+  expect bo.change == :created and bo.template.cluster_id == 2
+  expect bo.evicted?.template.cluster_id == 1
+
+  cy = miner.add("cy logged in")
+  expect cy.change == :widened and cy.template.version == 2 and cy.evicted is none
+  expect summary(miner.clusters()) == ["2 x2: <*> logged in"]
+}
+
 test "a full leaf evicts its own stalest cluster, and no other" {
   max_clusters = each(3, 100)
   var miner = Miner.new(Settings { max_clusters, max_leaf_clusters: 2, threshold: 1.0 })
@@ -222,4 +234,24 @@ test "a lookup doesn't keep a cluster from being evicted" {
   expect miner.ids(["a x", "b x"]) == [1, 2]
   expect miner.look_up("a x")?.cluster == miner.cluster(1)
   expect miner.add("c x").evicted?.template.cluster_id == 1 and miner.messages_seen == 3
+}
+
+test "a lookup splits a message as adding does" {
+  var miner = Miner.new()
+  expect miner.look_up("\t") is none
+
+  _ = miner.add("")
+  blank = miner.look_up("\t") else panic("it has no words, like the empty message")
+  expect blank.cluster.template.cluster_id == 1
+  expect blank.parameters is some(parameters)
+    and parameters.values.is_empty()
+    and blank.cluster.template.fill(parameters) == "\t"
+
+  // A form feed is whitespace, and a vertical tab isn't.
+  _ = miner.add("disk full")
+  found = miner.look_up("disk\u{c}full") else panic("it has the same words")
+  expect found.cluster.template.cluster_id == 2
+  expect found.parameters is some(parameters)
+    and found.cluster.template.fill(parameters) == "disk\u{c}full"
+  expect miner.look_up("disk\u{b}full") is none
 }

@@ -202,6 +202,72 @@ test "a save with too many branches is refused, even if the load would evict the
   expect Miner.load_json(edited, settings) fails :too_many_branches
 }
 
+test "a wrong next id, version, key or limit on branches is refused in these words" {
+  format = each(Format.all)
+  sound = trained(Settings {}, ["disk full", "job done"]).to_save()
+  expect refusal(written(Save { ..sound, next_id: 4 }, format), format, Settings {})
+    == "the save's next id, 4, doesn't follow its live and evicted clusters"
+
+  var saved = copy sound
+  saved.clusters[0].template.version = 2
+  expect refusal(written(saved, format), format, Settings {})
+    == "the version of cluster 1 doesn't fit its count and its slots"
+
+  saved = copy sound
+  saved.clusters[0].keys = ["job"]
+  expect refusal(written(saved, format), format, Settings {})
+    == "the keys that cluster 1 is filed under don't fit its template"
+
+  saved = Save { ..sound, max_branches: 1 }
+  expect refusal(written(saved, format), format, Settings { max_branches: 1 })
+    == "a node of the save's tree has more branches than its limit"
+}
+
+test "a load with several faults gives the error for the first" {
+  format = each(Format.all)
+  sound = trained(Settings {}, ["error 404"]).to_save()
+  settings = Settings { ..digits(), leading_words: 2, max_branches: 5 }
+
+  full = written(Save { ..sound, messages_seen: 1_000_000_000_000_000_001 }, format)
+  expect refusal(full, format, settings) == "the save has no room to count another message"
+  miscounted = written(Save { ..sound, messages_seen: 2 }, format)
+  expect refusal(miscounted, format, settings) == "the save's counts don't add up"
+
+  saved = written(sound, format)
+  expect refusal(saved, format, settings) == "leading_words has to be 1, as it was in the save"
+  expect refusal(saved, format, Settings { ..settings, leading_words: 1 })
+    == "max_branches has to be 100, as it was in the save"
+  expect refusal(saved, format, digits())
+    == `is_variable marks "404", which is a saved template's fixed word`
+}
+
+test "each fault that's added to a save comes before all that it had" {
+  format = each(Format.all)
+  var saved = Save { ..trained(Settings {}, ["error 404", "job done"]).to_save(), max_branches: 1 }
+  settings = Settings { ..digits(), max_branches: 1 }
+  expect load(written(saved, format), format, Settings { max_branches: 1 }) fails :too_many_branches
+  expect load(written(saved, format), format, settings) fails :marked_word(_)
+
+  saved.max_branches = 2
+  expect load(written(saved, format), format, settings) fails :different_max_branches(_)
+  saved.clusters[1].keys = []
+  expect load(written(saved, format), format, settings) fails :misfiled(2)
+  saved.clusters[1].template.version = 2
+  expect load(written(saved, format), format, settings) fails :wrong_version(2)
+  saved.clusters[1].template.tokens = Frozen.of([:word("")])
+  expect load(written(saved, format), format, settings) fails :not_a_word(_)
+  saved.clusters[0].keys = []
+  expect load(written(saved, format), format, settings) fails :misfiled(1)
+  saved.next_id = 4
+  expect load(written(saved, format), format, settings) fails :wrong_next_id(4)
+  saved.messages_seen = 3
+  expect load(written(saved, format), format, settings) fails :wrong_counts
+  saved.clusters[1].template.cluster_id = 1
+  expect load(written(saved, format), format, settings) fails :repeated_id(1)
+  saved.next_id = 1
+  expect load(written(saved, format), format, settings) fails :unissued_id(1)
+}
+
 test "whatever loads after a byte has changed keeps the rules" {
   format = each(Format.all)
   settings = Settings { ..digits(), leading_words: 2, max_branches: 2, max_clusters: 3 }

@@ -29,6 +29,32 @@ test "the order of eviction is kept, and a lookup isn't part of it" {
   expect mined.evicted?.template.cluster_id == 2 and mined.evicted?.count == 1
 }
 
+test "the order of eviction within a leaf is kept" {
+  settings = Settings { threshold: 1.0, max_leaf_clusters: 2 }
+  before = trained(settings, ["job done", "job lost", "job done"])
+  var miner = restarted(before, each(Format.all), settings)
+
+  late = miner.add("job late")
+  expect late.change == :created and late.template.cluster_id == 3
+  expect late.evicted?.template.cluster_id == 2 and late.evicted?.count == 1
+  slow = miner.add("job slow")
+  expect slow.change == :created and slow.template.cluster_id == 4
+  expect slow.evicted?.template.cluster_id == 1 and slow.evicted?.count == 2
+}
+
+test "branches run out below the first level too, and a load keeps that" {
+  settings = Settings { leading_words: 2, max_branches: 1 }
+  before = trained(settings, ["user ann logged in", "user bo logged in"])
+  expect summary(before.clusters()) == ["1 x1: user ann logged in", "2 x1: user bo logged in"]
+
+  var miner = restarted(before, each(Format.all), settings)
+  for message in ["user cy logged in", "user ann logged out"] {
+    expect miner.add(message).change == :widened
+  }
+
+  expect summary(miner.clusters()) == ["1 x2: user ann logged <*>", "2 x2: user <*> logged in"]
+}
+
 test "a cluster stays under the wildcard, though there's now room for its branch" {
   settings = Settings { max_clusters: 2, max_branches: 1 }
   var unsaved = trained(settings, ["web is up", "cache was cleared"])
