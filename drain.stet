@@ -5,10 +5,11 @@ pub module
 must only panic explicitly
 must terminate
 
-part saving, proofs/drain
+part settings, saving, proofs/drain
 
 import ./counter { increment }
 import ./layout
+import ./limit
 import ./matching { Word }
 import ./recency { Recency }
 import ./save_format { Save, SavedCluster }
@@ -21,43 +22,12 @@ pub type Origin = template.Origin
 pub type Parameters = template.Parameters
 pub type FillError = template.FillError
 pub type LoadError = save_format.LoadError
-pub type Limit = tree.Limit
-
-pub type Similarity = F64 where 0.0 <= it <= 1.0
-
-pub data Settings {
-  // The least share of a message's words that a cluster's template has to agree with.
-  threshold: Similarity = 0.4,
-
-  // Marks the words that are always slots, even in a cluster's first message.
-  is_variable: fn(Str) -> Bool = marks_nothing,
-
-  // The most live clusters. A new one beyond that evicts the one that has waited longest for a
-  // message.
-  max_clusters: Limit = 10_000,
-
-  // The same for the clusters in one leaf of the tree. A message is compared with every cluster in
-  // the leaves that it reaches, so this limits the time that it takes.
-  max_leaf_clusters: Limit = 1_000,
-
-  // How many words at the start of a message the tree is keyed on.
-  leading_words: Size = 1,
-
-  // The most words that one node of the tree has a branch for. The rest share its wildcard branch.
-  max_branches: Limit = 100,
-
-  // Whole words that joining a cluster never puts in a slot, or turns into one. A word that
-  // `is_variable` marks is a slot all the same.
-  kept_words: Set<Text> = Set(),
-}
-
-fn marks_nothing(_word: Str) -> Bool { false }
 
 // A ready-made `is_variable`, which marks most numbers, dates, addresses and ids.
 pub fn has_digit(word: Str) -> Bool {
   claim result == any byte in word.bytes { '0' <= byte <= '9' }
 
-  tree.has_digit(word)
+  layout.has_digit(word)
 }
 
 // A group of messages, with a template that fits them all.

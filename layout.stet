@@ -62,6 +62,8 @@ pub fn is_word(text: Str) -> Bool {
   not text.is_empty() and not text.bytes.any(byte => byte.is_space())
 }
 
+pub fn has_digit(word: Str) -> Bool { word.bytes.any(byte => byte.is_digit()) }
+
 fn usual_gap_before(position: Int) -> Str {
   if position == 0 { "" } else { " " }
 }

@@ -3,9 +3,9 @@
 import bytes { Bytes }
 import json { Json }
 import ./layout
+import ./limit { Limit }
 import ./matching
 import ./template { Template, Token }
-import ./tree { Limit }
 
 // `keys` has the leading words that the cluster is filed under, with none for a wildcard. They
 // can't be worked out again, since they depend on which branches there were when it was created.
@@ -169,7 +169,7 @@ fn SavedCluster.check(self, leading_words: Size) fails LoadError {
   if @keys.size != min(leading_words, tokens.size) { fail :misfiled(id) }
   for position, key in @keys {
     text = key else continue
-    if tokens[position] != :word(text) or tree.has_digit(text) { fail :misfiled(id) }
+    if tokens[position] != :word(text) or layout.has_digit(text) { fail :misfiled(id) }
   }
 }
 
@@ -206,7 +206,7 @@ pub spec fn is_reachable(template: Template, count: Int) -> Bool {
 pub spec fn keys_fit(keys: [Text?], tokens: [Token], leading_words: Int) -> Bool {
   keys.size == min(leading_words, tokens.size) and every i, key in keys {
     if key is some(text) {
-      tokens[i] is :word(word) and word == text and not tree.has_digit(text)
+      tokens[i] is :word(word) and word == text and not layout.has_digit(text)
     }
   }
 }

@@ -4,9 +4,9 @@
 part proofs/tree
 
 import ./counter { increment }
+import ./layout
+import ./limit { Limit }
 import ./matching { Word }
-
-pub type Limit = Int where it >= 1
 
 pub type NodeId { number: Int }
 
@@ -56,10 +56,8 @@ pub fn Tree.new(leading_words: Size, max_branches: Limit, max_leaf_clusters: Lim
   Tree { leading_words, max_branches, max_leaf_clusters }
 }
 
-pub fn has_digit(word: Str) -> Bool { word.bytes.any(byte => byte.is_digit()) }
-
 // A word with a digit is likely to vary, and as a key it would keep its cluster from widening.
-fn may_vary(word: Word) -> Bool { word.is_marked or has_digit(word.text) }
+fn may_vary(word: Word) -> Bool { word.is_marked or layout.has_digit(word.text) }
 
 // Returns every leaf whose path fits the message. It follows a wildcard branch even where the word
 // has its own, since that one may have been added after the word's cluster was filed.
