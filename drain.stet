@@ -1,11 +1,13 @@
 // Learns the fixed wording and variable slots in a stream of messages, by the Drain method.
+//
+// This file has the calls. The settings are in settings.stet, and the work is done in miner/.
 
 pub module
 
 must only panic explicitly
 must terminate
 
-part settings, saving, proofs/drain
+part settings, saving, miner/choice, miner/learning, miner/eviction, miner/specs, proofs/drain
 
 import ./counter { increment }
 import ./layout
@@ -223,15 +225,6 @@ pub fn Miner.look_up(self, message: Str) -> Found? uses nothing {
   @preview(try @closest(words), parts, words)
 }
 
-fn Miner.preview(self, id: Int, take parts: layout.Layout, words: [Word]) -> Found {
-  proved require @live.has(id) and @tokens_of(id).size == words.size == parts.words.size
-
-  cluster = @live[id].cluster
-  tokens = cluster.template.tokens.value
-  if matching.widened(tokens, words) is not none { return Found { cluster, parameters: none } }
-  Found { cluster, parameters: template.parameters_of(parts, tokens) }
-}
-
 // Returns a live cluster as it stands now.
 pub fn Miner.cluster(self, id: Int) -> Cluster? { (try @live.get(id)).cluster }
 
@@ -249,311 +242,3 @@ pub fn Miner.clusters(self) -> List<Cluster> {
 
   @live.map((_, entry) => entry.cluster).sorted_by(cluster => cluster.template.cluster_id)
 }
-
-// Returns the most similar cluster that meets the threshold and loses no kept word. A tie goes to
-// the one that needs the least widening, and then to the oldest.
-fn Miner.closest(self, words: [Word]) -> Int? {
-  claim if result is some(id) { @is_adequate(id, words) }
-  claim every other: Int {
-    if @is_adequate(other, words) { result is some(id) and @is_as_close(id, other, words) }
-  }
-
-  var best: (F64, Int, Int)? = none
-  leaves = @tree.leaves_matching(words)
-  for leaves_done, leaf in leaves {
-    invariant if best is some(rank) { @is_rank(rank, words) }
-    invariant every other: Int {
-      if @is_adequate(other, words) and leaves[..leaves_done].has(@live[other].leaf) {
-        best is some(rank) and @is_as_close(rank.2, other, words)
-      }
-    }
-
-    ids = @tree.cluster_ids(leaf)
-    for ids_done, id in ids {
-      invariant if best is some(rank) { @is_rank(rank, words) }
-      invariant every other: Int {
-        if @is_adequate(other, words)
-            and (leaves[..leaves_done].has(@live[other].leaf) or ids[..ids_done].has(other)) {
-          best is some(rank) and @is_as_close(rank.2, other, words)
-        }
-      }
-
-      tokens = @live[id].cluster.template.tokens.value
-      fit = matching.fit(tokens, words)
-      if fit.similarity < @settings.threshold { continue }
-      rank = (-fit.similarity, fit.changes, id)
-      if best is some(best_rank) and best_rank < rank { continue }
-      if matching.loses_kept_word(tokens, words, @settings.kept_words) { continue }
-      best = rank
-    }
-  }
-
-  (try best).2
-}
-
-// Where a message went, and what that did to the clusters.
-type Placed { template: Template, change: Change, evicted: Cluster? = none }
-
-fn Miner.join(edit self, id: Int, words: [Word]) -> Placed {
-  proved require @is_adequate(id, words)
-  proved require every word in words { word.is_marked == @settings.is_variable(word.text) }
-  claim result.template.cluster_id == id and result.change is not :created
-  claim result.evicted is none
-  claim @is_reported(old self, result.template, result.change, result.evicted)
-  claim matching.accepts_all(result.template.tokens.value, words)
-  claim matching.is_widening(result.template.tokens.value, (old self).tokens_of(id), words)
-  claim (result.change is :unchanged) == matching.accepts_all((old self).tokens_of(id), words)
-  claim if result.change is :widened and @settings.threshold > 0.0 {
-    any token in result.template.tokens.value { token is :word(_) }
-  }
-
-  @recency.touch(id)
-  edit entry = @live[id]
-  increment(edit @messages_seen)
-  entry.latest_message = @messages_seen
-  edit cluster = entry.cluster
-  increment(edit cluster.count)
-  tokens = matching.widened(cluster.template.tokens.value, words)
-    else return Placed { template: cluster.template, change: :unchanged }
-
-  cluster.template.tokens = Frozen.of(tokens)
-  increment(edit cluster.template.version)
-  Placed { template: cluster.template, change: :widened }
-}
-
-fn Miner.create(edit self, words: [Word]) -> Placed {
-  proved require every word in words { word.is_marked == @settings.is_variable(word.text) }
-  proved require every word in words { layout.is_one_word(word.text.bytes) }
-  claim matching.accepts_all(result.template.tokens.value, words)
-  claim matching.is_first(result.template.tokens.value, words)
-  claim result.change is :created
-  claim @is_reported(old self, result.template, result.change, result.evicted)
-  claim if result.evicted is not none {
-    (old self).is_full_at(@live[result.template.cluster_id].leaf)
-  }
-
-  leaf = @tree.grow_leaf(words)
-  proof empty_nodes_are_ignored(old @tree, @tree, @live)
-  evicted = make_room(edit @live, edit @tree, edit @recency, leaf)
-  if evicted is some(entry) {
-    increment(edit @evicted_clusters)
-    prove total_count(@live) >= 0 and entry.cluster.count >= 1
-    @evicted_messages += entry.cluster.count
-  }
-
-  tokens = Frozen.of(matching.first_tokens(words))
-  prove has_no_marked_word(tokens.value, @settings)
-  first = Template { cluster_id: @next_id, version: 1, tokens }
-  cluster = Cluster { template: first, count: 1 }
-  increment(edit @messages_seen)
-  spec unfiled = @tree
-  spec others = @live
-  @live[@next_id] = Entry { cluster, leaf, latest_message: @messages_seen }
-  @tree.file(leaf, @next_id)
-  proof filing_keeps_agreement(unfiled, others, @tree, @live, @next_id)
-  @recency.add(@next_id)
-  increment(edit @next_id)
-
-  // This comes last, since the new cluster's leaf may be the one that was emptied.
-  if evicted is some(entry) {
-    spec unpruned = @tree
-    @tree.prune(entry.leaf)
-    proof empty_nodes_are_ignored(@tree, unpruned, @live)
-  }
-
-  Placed { template: first, change: :created, evicted: evicted?.cluster }
-}
-
-// Evicts a cluster if there's no room for another in this leaf, or in the miner. One is enough,
-// since room in the leaf is also room in the miner.
-//
-// It takes the miner's parts, because a whole miner has to keep all of its claims, and this is
-// called in the middle of a change.
-fn make_room(
-  edit live: Map<Int, Entry>,
-  edit tree: Tree,
-  edit recency: Recency,
-  leaf: NodeId,
-) -> Entry? {
-  proved require tree.has_node(leaf) and tree_agrees(tree, live) and order_agrees(recency, live)
-  proved require every id, entry in live { entry.cluster.template.cluster_id == id }
-  claim tree_agrees(tree, live) and order_agrees(recency, live)
-  claim tree.has_no_new_dead_end_but(result?.leaf, old tree)
-  claim every id: NodeId { tree.path_of(id) == (old tree).path_of(id) }
-  claim total_count(live) + (result?.cluster.count else 0) == total_count(old live)
-  claim if result is some(entry) { tree.has_node(entry.leaf) }
-  claim every id: Int {
-    if id == result?.cluster.template.cluster_id {
-      identical(result, (old live).get(id)) and not live.has(id)
-    } else {
-      identical(live.get(id), (old live).get(id))
-    }
-  }
-
-  claim tree.has_room(leaf) and live.size < recency.capacity()
-  claim live.size == old live.size - Int(result is not none)
-  claim (result is none) == ((old tree).has_room(leaf) and old live.size < recency.capacity())
-
-  neighbors = tree.cluster_ids(leaf)
-  id = if neighbors.size >= tree.max_leaf_clusters {
-    stalest = neighbors.min_by(id => live[id].latest_message) else never
-    recency.remove(stalest)
-    stalest
-  } else if recency.is_full() {
-    recency.pop_stalest()
-  } else {
-    return none
-  }
-
-  entry = live.swap_remove(id) else never
-  tree.unfile(entry.leaf, id)
-  entry
-}
-
-// The tree has at most one path's worth of nodes for each cluster that the miner may hold.
-internal proof fn tree_is_bounded(miner: Miner) {
-  claim miner.tree.node_count() <= miner.settings.max_clusters * (miner.settings.leading_words + 1)
-
-  tree.size_is_bounded(miner.tree)
-}
-
-// The limit on a leaf holds of the live clusters that have its path, and not just of its list.
-internal proof fn leaves_are_bounded(miner: Miner, leaf: NodeId) {
-  spec neighbors = miner.live.entry_list()
-    .filter(pair => miner.tree.path_of(pair.value.leaf) == miner.tree.path_of(leaf))
-  claim neighbors.size <= miner.settings.max_leaf_clusters
-
-  prove every pair in neighbors { pair.value.leaf == leaf } by {
-    tree.paths_are_unique(miner.tree, pair.value.leaf, leaf)
-  }
-
-  pigeonhole(neighbors, pair => pair.key, miner.tree.ids_in(leaf))
-}
-
-// Whether these are the only differences from the miner as it was one message ago.
-spec fn Miner.is_reported(
-  self,
-  before: Miner,
-  chosen: Template,
-  change: Change,
-  evicted: Cluster?,
-) -> Bool {
-  @reports_template(before, chosen, change)
-    and @leaves_others_alone(before, chosen.cluster_id, evicted)
-    and @messages_seen == before.messages_seen + 1
-    and @evicted_messages == before.evicted_messages + (evicted?.count else 0)
-    and @evicted_clusters == before.evicted_clusters + Int(evicted is not none)
-}
-
-// The template is its cluster's current one, and `change` says how it came about.
-spec fn Miner.reports_template(self, before: Miner, chosen: Template, change: Change) -> Bool {
-  id = chosen.cluster_id
-  @cluster(id) is some(now) and identical(now.template, chosen) and match change {
-    :created => not before.has_used(id) and chosen.version == 1
-    :widened => before.cluster(id) is some(was) and chosen.version == was.template.version + 1
-    :unchanged => before.cluster(id) is some(was) and identical(chosen, was.template)
-  }
-}
-
-// Every cluster but this one is as it was, unless it's the one that's reported as evicted.
-spec fn Miner.leaves_others_alone(self, before: Miner, id: Int, evicted: Cluster?) -> Bool {
-  every other: Int {
-    if other == evicted?.template.cluster_id {
-      identical(evicted, before.cluster(other)) and @cluster(other) is none
-    } else {
-      other == id or identical(@cluster(other), before.cluster(other))
-    }
-  }
-}
-
-// Whether a new cluster in this leaf would break one of the two limits on clusters.
-spec fn Miner.is_full_at(self, leaf: NodeId) -> Bool {
-  @live.size >= @settings.max_clusters or @tree.ids_in(leaf).size >= @settings.max_leaf_clusters
-}
-
-spec fn has_no_marked_word(tokens: [Token], settings: Settings) -> Bool {
-  every token in tokens {
-    if token is :word(word) { not settings.is_variable(word) }
-  }
-}
-
-spec fn total_count(live: Map<Int, Entry>) -> Int {
-  live.values().sum(entry => entry.cluster.count)
-}
-
-// Each live cluster is listed in a leaf that suits its template, and nothing else is listed.
-spec fn tree_agrees(tree: Tree, live: Map<Int, Entry>) -> Bool {
-  tree.listed_count() <= live.size
-    and (every id, entry in live {
-      tree.ids_in(entry.leaf).has(id)
-        and tree.path_of(entry.leaf) is some(path)
-        and path_suits(path, entry.cluster.template.tokens.value, tree.leading_words)
-    })
-    and every leaf: NodeId {
-      every id in tree.ids_in(leaf) { live.get(id) is some(entry) and entry.leaf == leaf }
-    }
-}
-
-// The path is for the template's length, and each key in it is a wildcard or the fixed word.
-spec fn path_suits(path: NodePath, tokens: [Token], leading_words: Int) -> Bool {
-  path.word_count == tokens.size and save_format.keys_fit(path.keys, tokens, leading_words)
-}
-
-// The eviction order has each live cluster, and nothing else.
-spec fn order_agrees(recency: Recency, live: Map<Int, Entry>) -> Bool {
-  recency.size() == live.size and every id: Int { recency.has(id) == live.has(id) }
-}
-
-// Whether this cluster is live, is in a leaf whose path fits the message, meets the threshold, and
-// can take the message without losing a kept word.
-spec fn Miner.is_adequate(self, id: Int, words: [Word]) -> Bool {
-  @live.get(id) is some(entry)
-    and @tree.is_leaf_for(entry.leaf, words)
-    and @similarity(id, words) >= @settings.threshold
-    and matching.spares_kept_words(@tokens_of(id), words, @settings.kept_words)
-}
-
-// Whether the template has the message's length, and has its first few words as fixed ones.
-spec fn starts_alike(tokens: [Token], words: [Word], count: Int) -> Bool {
-  tokens.size == words.size
-    and every i in 0..min(count, words.size) { tokens[i] is :word(word) and word == words[i].text }
-}
-
-// Whether the first cluster is the other, or is to be chosen before it.
-spec fn Miner.is_as_close(self, id: Int, other: Int, words: [Word]) -> Bool {
-  if @similarity(id, words) != @similarity(other, words) {
-    @similarity(id, words) > @similarity(other, words)
-  } else if @change_count(id, words) != @change_count(other, words) {
-    @change_count(id, words) < @change_count(other, words)
-  } else {
-    id <= other
-  }
-}
-
-// Whether this is what `closest` sorts an adequate cluster by.
-spec fn Miner.is_rank(self, rank: (F64, Int, Int), words: [Word]) -> Bool {
-  (dissimilarity, changes, id) = rank
-  @is_adequate(id, words)
-    and dissimilarity == -@similarity(id, words)
-    and changes == @change_count(id, words)
-}
-
-spec fn Miner.similarity(self, id: Int, words: [Word]) -> F64 {
-  matching.similarity(@tokens_of(id), words)
-}
-
-spec fn Miner.change_count(self, id: Int, words: [Word]) -> Int {
-  matching.change_count(@tokens_of(id), words)
-}
-
-spec fn Miner.tokens_of(self, id: Int) -> [Token] {
-  if @live.get(id) is some(entry) { entry.cluster.template.tokens.value } else { [] }
-}
-
-// A message's words, as std splits them and the user's function marks them.
-spec fn marked_words(message: Str, settings: Settings) -> [Word] {
-  message.words().list().map(text => Word { text, is_marked: settings.is_variable(text) })
-}
-
-// Whether this id is behind the miner, so that no new cluster will get it.
-internal spec fn Miner.has_used(self, id: Int) -> Bool { id < @next_id }

@@ -1,6 +1,26 @@
-// The lemmas that only the proofs in drain.stet use.
+// The lemmas about a miner.
 
 part of drain
+
+// The tree has at most one path's worth of nodes for each cluster that the miner may hold.
+internal proof fn tree_is_bounded(miner: Miner) {
+  claim miner.tree.node_count() <= miner.settings.max_clusters * (miner.settings.leading_words + 1)
+
+  tree.size_is_bounded(miner.tree)
+}
+
+// The limit on a leaf holds of the live clusters that have its path, and not just of its list.
+internal proof fn leaves_are_bounded(miner: Miner, leaf: NodeId) {
+  spec neighbors = miner.live.entry_list()
+    .filter(pair => miner.tree.path_of(pair.value.leaf) == miner.tree.path_of(leaf))
+  claim neighbors.size <= miner.settings.max_leaf_clusters
+
+  prove every pair in neighbors { pair.value.leaf == leaf } by {
+    tree.paths_are_unique(miner.tree, pair.value.leaf, leaf)
+  }
+
+  pigeonhole(neighbors, pair => pair.key, miner.tree.ids_in(leaf))
+}
 
 // Growing or pruning the tree doesn't change whether it agrees with the live clusters.
 proof fn empty_nodes_are_ignored(smaller: Tree, larger: Tree, live: Map<Int, Entry>) {

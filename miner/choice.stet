@@ -1,0 +1,53 @@
+// Chooses the cluster for a message, without changing the miner.
+
+part of drain
+
+// Returns the most similar cluster that meets the threshold and loses no kept word. A tie goes to
+// the one that needs the least widening, and then to the oldest.
+fn Miner.closest(self, words: [Word]) -> Int? {
+  claim if result is some(id) { @is_adequate(id, words) }
+  claim every other: Int {
+    if @is_adequate(other, words) { result is some(id) and @is_as_close(id, other, words) }
+  }
+
+  var best: (F64, Int, Int)? = none
+  leaves = @tree.leaves_matching(words)
+  for leaves_done, leaf in leaves {
+    invariant if best is some(rank) { @is_rank(rank, words) }
+    invariant every other: Int {
+      if @is_adequate(other, words) and leaves[..leaves_done].has(@live[other].leaf) {
+        best is some(rank) and @is_as_close(rank.2, other, words)
+      }
+    }
+
+    ids = @tree.cluster_ids(leaf)
+    for ids_done, id in ids {
+      invariant if best is some(rank) { @is_rank(rank, words) }
+      invariant every other: Int {
+        if @is_adequate(other, words)
+            and (leaves[..leaves_done].has(@live[other].leaf) or ids[..ids_done].has(other)) {
+          best is some(rank) and @is_as_close(rank.2, other, words)
+        }
+      }
+
+      tokens = @live[id].cluster.template.tokens.value
+      fit = matching.fit(tokens, words)
+      if fit.similarity < @settings.threshold { continue }
+      rank = (-fit.similarity, fit.changes, id)
+      if best is some(best_rank) and best_rank < rank { continue }
+      if matching.loses_kept_word(tokens, words, @settings.kept_words) { continue }
+      best = rank
+    }
+  }
+
+  (try best).2
+}
+
+fn Miner.preview(self, id: Int, take parts: layout.Layout, words: [Word]) -> Found {
+  proved require @live.has(id) and @tokens_of(id).size == words.size == parts.words.size
+
+  cluster = @live[id].cluster
+  tokens = cluster.template.tokens.value
+  if matching.widened(tokens, words) is not none { return Found { cluster, parameters: none } }
+  Found { cluster, parameters: template.parameters_of(parts, tokens) }
+}

@@ -1,0 +1,76 @@
+// Counts a message in the cluster that it joins, or in a new one.
+
+part of drain
+
+// Where a message went, and what that did to the clusters.
+type Placed { template: Template, change: Change, evicted: Cluster? = none }
+
+fn Miner.join(edit self, id: Int, words: [Word]) -> Placed {
+  proved require @is_adequate(id, words)
+  proved require every word in words { word.is_marked == @settings.is_variable(word.text) }
+  claim result.template.cluster_id == id and result.change is not :created
+  claim result.evicted is none
+  claim @is_reported(old self, result.template, result.change, result.evicted)
+  claim matching.accepts_all(result.template.tokens.value, words)
+  claim matching.is_widening(result.template.tokens.value, (old self).tokens_of(id), words)
+  claim (result.change is :unchanged) == matching.accepts_all((old self).tokens_of(id), words)
+  claim if result.change is :widened and @settings.threshold > 0.0 {
+    any token in result.template.tokens.value { token is :word(_) }
+  }
+
+  @recency.touch(id)
+  edit entry = @live[id]
+  increment(edit @messages_seen)
+  entry.latest_message = @messages_seen
+  edit cluster = entry.cluster
+  increment(edit cluster.count)
+  tokens = matching.widened(cluster.template.tokens.value, words)
+    else return Placed { template: cluster.template, change: :unchanged }
+
+  cluster.template.tokens = Frozen.of(tokens)
+  increment(edit cluster.template.version)
+  Placed { template: cluster.template, change: :widened }
+}
+
+fn Miner.create(edit self, words: [Word]) -> Placed {
+  proved require every word in words { word.is_marked == @settings.is_variable(word.text) }
+  proved require every word in words { layout.is_one_word(word.text.bytes) }
+  claim matching.accepts_all(result.template.tokens.value, words)
+  claim matching.is_first(result.template.tokens.value, words)
+  claim result.change is :created
+  claim @is_reported(old self, result.template, result.change, result.evicted)
+  claim if result.evicted is not none {
+    (old self).is_full_at(@live[result.template.cluster_id].leaf)
+  }
+
+  leaf = @tree.grow_leaf(words)
+  proof empty_nodes_are_ignored(old @tree, @tree, @live)
+  evicted = make_room(edit @live, edit @tree, edit @recency, leaf)
+  if evicted is some(entry) {
+    increment(edit @evicted_clusters)
+    prove total_count(@live) >= 0 and entry.cluster.count >= 1
+    @evicted_messages += entry.cluster.count
+  }
+
+  tokens = Frozen.of(matching.first_tokens(words))
+  prove has_no_marked_word(tokens.value, @settings)
+  first = Template { cluster_id: @next_id, version: 1, tokens }
+  cluster = Cluster { template: first, count: 1 }
+  increment(edit @messages_seen)
+  spec unfiled = @tree
+  spec others = @live
+  @live[@next_id] = Entry { cluster, leaf, latest_message: @messages_seen }
+  @tree.file(leaf, @next_id)
+  proof filing_keeps_agreement(unfiled, others, @tree, @live, @next_id)
+  @recency.add(@next_id)
+  increment(edit @next_id)
+
+  // This comes last, since the new cluster's leaf may be the one that was emptied.
+  if evicted is some(entry) {
+    spec unpruned = @tree
+    @tree.prune(entry.leaf)
+    proof empty_nodes_are_ignored(@tree, unpruned, @live)
+  }
+
+  Placed { template: first, change: :created, evicted: evicted?.cluster }
+}
