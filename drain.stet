@@ -187,12 +187,16 @@ pub fn Miner.add(edit self, message: Str) -> Mined uses nothing {
   // The result tells just what happened to the clusters and the totals.
   claim @is_reported(old self, result.template, result.change, result.evicted)
 
-  parts = layout.split(message)
-  words = parts.words.map(text => Word { text, is_marked: @settings.is_variable(text) })
-  placed = if @closest(words) is some(id) { @join(id, words) } else { @create(words) }
-  Placed { template: chosen, change, evicted } = take placed
-  parameters = template.parameters_of(parts, chosen.tokens.value)
-  Mined { template: chosen, parameters, change, evicted }
+  (parts, words) = split_and_mark(message, @settings)
+  if @closest(words) is some(id) {
+    (joined, change) = @join(id, words)
+    parameters = template.parameters_of(parts, joined.tokens.value)
+    return Mined { template: joined, parameters, change, evicted: none }
+  }
+
+  (first, evicted) = @create(words)
+  parameters = template.parameters_of(parts, first.tokens.value)
+  Mined { template: first, parameters, change: :created, evicted }
 }
 
 // Returns the cluster that `add` would put a message in, or none if it would start a new one. The
@@ -220,8 +224,7 @@ pub fn Miner.look_up(self, message: Str) -> Found? uses nothing {
       and template.filled(found.cluster.template.tokens.value, parameters) == message.bytes
   }
 
-  parts = layout.split(message)
-  words = parts.words.map(text => Word { text, is_marked: @settings.is_variable(text) })
+  (parts, words) = split_and_mark(message, @settings)
   @preview(try @closest(words), parts, words)
 }
 

@@ -2,6 +2,15 @@
 
 part of drain
 
+// Adding and looking up both start here, since they have to see the same words.
+fn split_and_mark(message: Str, settings: Settings) -> (layout.Layout, List<Word>) {
+  from message
+
+  parts = layout.split(message)
+  words = parts.words.map(text => Word { text, is_marked: settings.is_variable(text) })
+  (parts, words)
+}
+
 // Returns the most similar cluster that meets the threshold and loses no kept word. A tie goes to
 // the one that needs the least widening, and then to the oldest.
 fn Miner.closest(self, words: [Word]) -> Int? {

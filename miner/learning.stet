@@ -2,20 +2,19 @@
 
 part of drain
 
-// Where a message went, and what that did to the clusters.
-type Placed { template: Template, change: Change, evicted: Cluster? = none }
-
-fn Miner.join(edit self, id: Int, words: [Word]) -> Placed {
+// Returns the cluster's template, and what the message did to it.
+fn Miner.join(edit self, id: Int, words: [Word]) -> (Template, Change) {
   proved require @is_adequate(id, words)
   proved require every word in words { word.is_marked == @settings.is_variable(word.text) }
-  claim result.template.cluster_id == id and result.change is not :created
-  claim result.evicted is none
-  claim @is_reported(old self, result.template, result.change, result.evicted)
-  claim matching.accepts_all(result.template.tokens.value, words)
-  claim matching.is_widening(result.template.tokens.value, (old self).tokens_of(id), words)
-  claim (result.change is :unchanged) == matching.accepts_all((old self).tokens_of(id), words)
-  claim if result.change is :widened and @settings.threshold > 0.0 {
-    any token in result.template.tokens.value { token is :word(_) }
+  spec chosen = result.0
+  spec change = result.1
+  claim chosen.cluster_id == id and change is not :created
+  claim @is_reported(old self, chosen, change, none)
+  claim matching.accepts_all(chosen.tokens.value, words)
+  claim matching.is_widening(chosen.tokens.value, (old self).tokens_of(id), words)
+  claim (change is :unchanged) == matching.accepts_all((old self).tokens_of(id), words)
+  claim if change is :widened and @settings.threshold > 0.0 {
+    any token in chosen.tokens.value { token is :word(_) }
   }
 
   @recency.touch(id)
@@ -25,23 +24,23 @@ fn Miner.join(edit self, id: Int, words: [Word]) -> Placed {
   edit cluster = entry.cluster
   increment(edit cluster.count)
   tokens = matching.widened(cluster.template.tokens.value, words)
-    else return Placed { template: cluster.template, change: :unchanged }
+    else return (cluster.template, :unchanged)
 
   cluster.template.tokens = Frozen.of(tokens)
   increment(edit cluster.template.version)
-  Placed { template: cluster.template, change: :widened }
+  (cluster.template, :widened)
 }
 
-fn Miner.create(edit self, words: [Word]) -> Placed {
+// Returns the new cluster's template, and any cluster that was evicted for it.
+fn Miner.create(edit self, words: [Word]) -> (Template, Cluster?) {
   proved require every word in words { word.is_marked == @settings.is_variable(word.text) }
   proved require every word in words { layout.is_one_word(word.text.bytes) }
-  claim matching.accepts_all(result.template.tokens.value, words)
-  claim matching.is_first(result.template.tokens.value, words)
-  claim result.change is :created
-  claim @is_reported(old self, result.template, result.change, result.evicted)
-  claim if result.evicted is not none {
-    (old self).is_full_at(@live[result.template.cluster_id].leaf)
-  }
+  spec chosen = result.0
+  spec displaced = result.1
+  claim matching.accepts_all(chosen.tokens.value, words)
+  claim matching.is_first(chosen.tokens.value, words)
+  claim @is_reported(old self, chosen, :created, displaced)
+  claim if displaced is not none { (old self).is_full_at(@live[chosen.cluster_id].leaf) }
 
   leaf = @tree.grow_leaf(words)
   proof empty_nodes_are_ignored(old @tree, @tree, @live)
@@ -72,5 +71,5 @@ fn Miner.create(edit self, words: [Word]) -> Placed {
     proof empty_nodes_are_ignored(@tree, unpruned, @live)
   }
 
-  Placed { template: first, change: :created, evicted: evicted?.cluster }
+  (first, evicted?.cluster)
 }
