@@ -106,7 +106,8 @@ fn Tree.children_matching(self, parents: [NodeId], word: Word) -> List<NodeId> {
   children
 }
 
-// Returns the leaf for a new cluster, and adds any nodes that are missing on the way to it.
+// Returns the leaf for a new cluster, and adds any nodes that are missing on the way to it. A word
+// goes under the wildcard if it may vary, or finds no room for its branch.
 pub fn Tree.grow_leaf(edit self, words: [Word]) -> NodeId {
   claim @is_leaf_for(result, words) and @has_steady_keys(result, words)
   claim @has_grown_from(old self) and @has_no_new_dead_end_but(result, old self)
@@ -115,14 +116,15 @@ pub fn Tree.grow_leaf(edit self, words: [Word]) -> NodeId {
   for depth, word in words.first_items(@leading_words) {
     invariant @leads_to(id, words, depth) and @has_steady_keys(id, words)
 
-    id = @grow_child(id, word)
+    branch = if may_vary(word) { none } else { @grow_branch(id, word.text) }
+    id = branch else @grow_wildcard(id)
   }
 
   id
 }
 
-// Returns the node that has these keys, and adds any that are missing on the way to it. It returns
-// none if a word finds no room for its branch.
+// The same for a saved cluster, whose keys are already chosen. It can't be moved under a wildcard,
+// so this returns none if a word finds no room for its branch.
 pub fn Tree.regrow(edit self, word_count: Int, keys: [Text?]) -> NodeId? {
   proved require keys.size <= @leading_words
   claim @has_grown_from(old self)
@@ -135,7 +137,7 @@ pub fn Tree.regrow(edit self, word_count: Int, keys: [Text?]) -> NodeId? {
     invariant @path_of(id) == NodePath { word_count, keys: keys[..depth] }
     invariant @has_grown_from(old self) and @has_no_new_dead_end_but(id, old self)
 
-    id = try @regrow_child(id, key)
+    id = if key is some(word) { try @grow_branch(id, word) } else { @grow_wildcard(id) }
   }
 
   id
@@ -244,39 +246,28 @@ fn Tree.grow_root(edit self, word_count: Int) -> NodeId {
   @roots.get(word_count) else @add_node(:root(word_count))
 }
 
-fn Tree.grow_child(edit self, parent: NodeId, word: Word) -> NodeId {
+// Returns a word's branch, and adds it if it's missing. It returns none if there's no room for it.
+fn Tree.grow_branch(edit self, parent: NodeId, word: Str) -> NodeId? {
   proved require @path_of(parent) is some(path) and path.keys.size < @leading_words
-  claim @path_of(result) == (old self).path_through(:branch(parent, word.text))
-      and not may_vary(word)
-    or @path_of(result) == (old self).path_through(:wildcard(parent))
   claim @has_grown_from(old self) and @has_no_new_dead_end_but(result, old self)
-  claim not @is_dead_end(parent)
-
-  prove @child_at(:branch(parent, word.text)) == @nodes[parent].branches.get(word.text)
-  prove @child_at(:wildcard(parent)) == @nodes[parent].wildcard
-  if not may_vary(word) {
-    if @nodes[parent].branches.get(word.text) is some(child) { return child }
-    if @nodes[parent].branches.size < @max_branches { return @add_node(:branch(parent, word.text)) }
-  }
-
-  @nodes[parent].wildcard else @add_node(:wildcard(parent))
-}
-
-fn Tree.regrow_child(edit self, parent: NodeId, key: Text?) -> NodeId? {
-  proved require @path_of(parent) is some(path) and path.keys.size < @leading_words
-  claim @has_grown_from(old self)
   claim if result is some(child) {
-    @path_of(child) == (old self).path_of(parent)?.then(key)
-      and @has_no_new_dead_end_but(child, old self)
-      and not @is_dead_end(parent)
+    @path_of(child) == (old self).path_through(:branch(parent, word)) and not @is_dead_end(parent)
   }
 
-  prove @child_at(:wildcard(parent)) == @nodes[parent].wildcard
-  word = key else return @nodes[parent].wildcard else @add_node(:wildcard(parent))
   prove @child_at(:branch(parent, word)) == @nodes[parent].branches.get(word)
   if @nodes[parent].branches.get(word) is some(child) { return child }
   if @nodes[parent].branches.size >= @max_branches { return none }
   @add_node(:branch(parent, word))
+}
+
+fn Tree.grow_wildcard(edit self, parent: NodeId) -> NodeId {
+  proved require @path_of(parent) is some(path) and path.keys.size < @leading_words
+  claim @path_of(result) == (old self).path_through(:wildcard(parent))
+  claim @has_grown_from(old self) and @has_no_new_dead_end_but(result, old self)
+  claim not @is_dead_end(parent)
+
+  prove @child_at(:wildcard(parent)) == @nodes[parent].wildcard
+  @nodes[parent].wildcard else @add_node(:wildcard(parent))
 }
 
 // Hangs a new node in a place that's free.
@@ -382,18 +373,6 @@ spec fn Tree.parent_by(self, id: NodeId, word: Word) -> NodeId? {
   }
 }
 
-// No two nodes have the same path, so clusters that are filed under the same keys share one leaf.
-pub proof fn paths_are_unique(tree: Tree, a: NodeId, b: NodeId) {
-  require tree.has_node(a), tree.path_of(a) == tree.path_of(b)
-  decreases tree.path_of(a)?.keys.size else 0
-  claim a == b
-
-  if tree.nodes[a].link is :branch(above_a, _) | :wildcard(above_a)
-      and tree.nodes[b].link is :branch(above_b, _) | :wildcard(above_b) {
-    paths_are_unique(tree, above_a, above_b)
-  }
-}
-
 pub spec fn Tree.node_count(self) -> Int { @nodes.size }
 
 // How many cluster ids the leaves list in all.
@@ -408,14 +387,6 @@ pub spec fn Tree.has_no_new_dead_end_but(self, exception: NodeId?, before: Tree)
   every id: NodeId {
     if @is_dead_end(id) { id == exception or before.is_dead_end(id) }
   }
-}
-
-// A tree with no dead ends has at most one path's worth of nodes for each cluster.
-pub proof fn size_is_bounded(tree: Tree) {
-  require every id: NodeId { not tree.is_dead_end(id) }
-  claim tree.node_count() <= tree.listed_count() * (tree.leading_words + 1)
-
-  each_node_is_paid_for(tree.nodes.values(), tree.leading_words)
 }
 
 spec fn Node.child_count(self) -> Int { @branches.size + Int(@wildcard is not none) }

@@ -1,6 +1,26 @@
-// The lemmas that only the proofs in tree.stet use.
+// The lemmas about a tree.
 
 part of tree
+
+// No two nodes have the same path, so clusters that are filed under the same keys share one leaf.
+pub proof fn paths_are_unique(tree: Tree, a: NodeId, b: NodeId) {
+  require tree.has_node(a), tree.path_of(a) == tree.path_of(b)
+  decreases tree.path_of(a)?.keys.size else 0
+  claim a == b
+
+  if tree.nodes[a].link is :branch(above_a, _) | :wildcard(above_a)
+      and tree.nodes[b].link is :branch(above_b, _) | :wildcard(above_b) {
+    paths_are_unique(tree, above_a, above_b)
+  }
+}
+
+// A tree with no dead ends has at most one path's worth of nodes for each cluster.
+pub proof fn size_is_bounded(tree: Tree) {
+  require every id: NodeId { not tree.is_dead_end(id) }
+  claim tree.node_count() <= tree.listed_count() * (tree.leading_words + 1)
+
+  each_node_is_paid_for(tree.nodes.values(), tree.leading_words)
+}
 
 // A message gets to a node just if it gets to its parent, and its next word fits the link.
 proof fn one_level_down(tree: Tree, id: NodeId, words: [Word], depth: Int) {
