@@ -1,13 +1,14 @@
 // Learns the fixed wording and variable slots in a stream of messages, by the Drain method.
 //
-// This file has the calls. The settings are in settings.stet, and the work is done in miner/.
+// This file has every call. The settings are in settings.stet, and the work is done in miner/.
 
 pub module
 
 must only panic explicitly
 must terminate
 
-part settings, saving, miner/choice, miner/learning, miner/eviction, miner/specs, proofs/drain
+part settings, miner/choice, miner/learning, miner/eviction, miner/specs
+part miner/saving, miner/loading, miner/rebuilding, proofs/drain
 
 import ./counter { increment }
 import ./layout
@@ -244,4 +245,47 @@ pub fn Miner.clusters(self) -> List<Cluster> {
   }
 
   @live.map((_, entry) => entry.cluster).sorted_by(cluster => cluster.template.cluster_id)
+}
+
+// Returns all that the miner has learned, for `Miner.load_json`.
+pub fn Miner.save_json(self) -> Text uses nothing {
+  claim never panics
+  claim identical(Save.from_json(result), @to_save())
+
+  @to_save().to_json()
+}
+
+// The same in less space, for `Miner.load_bytes`.
+pub fn Miner.save_bytes(self) -> List<u8> uses nothing {
+  claim never panics
+  claim identical(Save.from_bytes(result), @to_save())
+
+  @to_save().to_bytes()
+}
+
+// A miner that carries on from a save. `evicted` has the clusters that its limits had no room for,
+// and the first has waited longest for a message.
+pub data Loaded { miner: Miner, evicted: List<Cluster> }
+
+// Loads what `save_json` returned. A save can't hold the marking function, so the settings have no
+// default. They may differ from the saved miner's, apart from `leading_words` and `max_branches`.
+pub fn Miner.load_json(saved: [u8], take settings: Settings) -> Loaded fails LoadError
+    uses nothing {
+  claim never panics except [increment]
+  claim if succeeds { identical(result.miner.settings, old settings) }
+  claim if succeeds { result.is_made_from(Save.from_json(saved)) }
+  claim if succeeds { result.miner.has_room_to_count() }
+
+  load(Save.from_json(saved), settings)
+}
+
+// The same for what `save_bytes` returned.
+pub fn Miner.load_bytes(saved: [u8], take settings: Settings) -> Loaded fails LoadError
+    uses nothing {
+  claim never panics except [increment]
+  claim if succeeds { identical(result.miner.settings, old settings) }
+  claim if succeeds { result.is_made_from(Save.from_bytes(saved)) }
+  claim if succeeds { result.miner.has_room_to_count() }
+
+  load(Save.from_bytes(saved), settings)
 }

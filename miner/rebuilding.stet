@@ -1,0 +1,118 @@
+// Builds a miner from a save that has passed the checks in loading.stet.
+
+part of drain
+
+fn rebuild(saved: Save, take settings: Settings) -> Loaded fails LoadError {
+  proved require saved.is_sound() and suits(settings, saved)
+  claim if succeeds {
+    identical(result.miner.settings, old settings) and result.is_made_from(saved)
+  }
+
+  claim succeeds or fails :too_many_branches
+
+  var tree = Tree.new(settings.leading_words, settings.max_branches, settings.max_leaf_clusters)
+  Refiled { live, evicted, leaves } = take refile(saved.clusters, edit tree, settings.max_clusters)
+
+  // Pruning waits until the whole tree has grown, so that a lower limit can't hide a node that has
+  // too many branches.
+  spec unpruned = tree
+  tree.prune_all(leaves)
+  proof empty_nodes_are_ignored(tree, unpruned, live)
+
+  prove total_count(live) >= 0 and every cluster in evicted { cluster.count >= 1 }
+  prove 0 <= evicted.sum(cluster => cluster.count) <= saved.messages_seen
+  miner = Miner {
+    messages_seen: saved.messages_seen,
+    evicted_clusters: saved.evicted_clusters + evicted.size,
+    evicted_messages: saved.evicted_messages + evicted.sum(cluster => cluster.count),
+    recency: Recency.of(live.keys().reversed(), settings.max_clusters),
+    next_id: saved.next_id,
+    settings,
+    live,
+    tree,
+  }
+
+  Loaded { miner, evicted: evicted.reversed() }
+}
+
+// The clusters that found room and those that didn't, each freshest first, and all of their leaves.
+type Refiled { live: Map<Int, Entry>, evicted: List<Cluster>, leaves: List<NodeId> }
+
+// Files the clusters in an empty tree. The freshest get the room first, which keeps the same ones
+// as cutting each leaf down to its limit would, and then the whole miner.
+fn refile(clusters: [SavedCluster], edit tree: Tree, max_clusters: Limit) -> Refiled
+    fails LoadError {
+  proved require tree.listed_count() == 0 and every id: NodeId { not tree.has_node(id) }
+  proved require clusters.all_distinct(each => each.template.cluster_id)
+  proved require every each in clusters {
+    save_format.keys_fit(each.keys, each.template.tokens.value, tree.leading_words)
+  }
+
+  claim succeeds or fails :too_many_branches
+  claim tree.leading_words == old tree.leading_words and tree.max_branches == old tree.max_branches
+  claim tree.max_leaf_clusters == old tree.max_leaf_clusters
+  claim if succeeds {
+    tree_agrees(tree, result.live)
+      and result.live.size <= max_clusters
+      and shares_out(clusters, 0, result.live, result.evicted)
+      and every id: NodeId {
+        if tree.is_dead_end(id) { result.leaves.has(id) }
+      }
+  }
+
+  var live = Map<Int, Entry>(), evicted = List<Cluster>(), leaves = List<NodeId>()
+  for position, each in reverse clusters {
+    invariant tree.leading_words == old tree.leading_words
+      and tree.max_branches == old tree.max_branches
+    invariant tree.max_leaf_clusters == old tree.max_leaf_clusters
+    invariant tree_agrees(tree, live) and live.size <= max_clusters
+    invariant shares_out(clusters, position, live, evicted)
+    invariant every id: NodeId {
+      if tree.is_dead_end(id) { leaves.has(id) }
+    }
+
+    spec ungrown = tree
+    leaf = tree.regrow(each.template.tokens.size, each.keys) else fail :too_many_branches
+    proof empty_nodes_are_ignored(ungrown, tree, live)
+    leaves.push(leaf)
+    id = each.template.cluster_id
+    cluster = Cluster { template: each.template, count: each.count }
+    if live.size < max_clusters and tree.cluster_ids(leaf).size < tree.max_leaf_clusters {
+      spec unfiled = tree
+      spec others = live
+      live[id] = Entry { cluster, leaf, latest_message: position + 1 }
+      tree.file(leaf, id)
+      proof filing_keeps_agreement(unfiled, others, tree, live, id)
+    } else {
+      evicted.push(cluster)
+    }
+  }
+
+  Refiled { live, evicted, leaves }
+}
+
+// Whether the saved clusters from this position on are just the live and the evicted ones.
+spec fn shares_out(
+  clusters: [SavedCluster],
+  from: Int,
+  live: Map<Int, Entry>,
+  evicted: [Cluster],
+) -> Bool {
+  0 <= from <= clusters.size
+    and live.size + evicted.size == clusters.size - from
+    and total_count(live) + evicted.sum(cluster => cluster.count)
+      == clusters[from..].sum(each => each.count)
+    and (every id, entry in live {
+      from < entry.latest_message <= clusters.size
+        and entry.cluster.template.cluster_id == id
+        and is_saved_as(entry.cluster, clusters[entry.latest_message - 1])
+    })
+    and (every cluster in evicted {
+      not live.has(cluster.template.cluster_id)
+        and any i in from..clusters.size { is_saved_as(cluster, clusters[i]) }
+    })
+    and every i in from..clusters.size {
+      live.has(clusters[i].template.cluster_id)
+        or any cluster in evicted { is_saved_as(cluster, clusters[i]) }
+    }
+}
