@@ -1,4 +1,4 @@
-// What's saved of a miner, in JSON or in bytes, and the checks that it has to pass to be loaded.
+// What a save holds, how it's written and read as JSON or bytes, and the terms for a sound one.
 
 import bytes { Bytes }
 import json { Json }
@@ -26,7 +26,8 @@ pub data Save {
 Save is Json { is_saved = true }
 Save is Bytes
 
-// Why a miner couldn't be loaded.
+// Why a miner couldn't be loaded. The first two come from reading, and the rest from `load` in
+// miner/loading.stet, which gives their order.
 pub type LoadError =
   | cut_short
   | not_a_save(reason: Text)
@@ -105,72 +106,6 @@ pub fn Save.from_bytes(saved: [u8]) -> Save fails LoadError {
   if u64(body.size) < rest.load_le64(0) { fail :cut_short }
   if u64(body.size) > rest.load_le64(0) { fail :not_a_save("there's more after its end") }
   bytes.try_decode<Save>(body) else fail :not_a_save("its contents can't be read")
-}
-
-// Fails if the save describes a miner that breaks a rule. The limit on branches is left to the
-// tree, as it's grown again.
-pub fn Save.check(self) fails LoadError {
-  claim succeeds == @is_sound()
-
-  var ids = Set<Int>()
-  for done, cluster in @clusters {
-    invariant every id: Int {
-      ids.has(id) == any i in 0..done { @clusters[i].template.cluster_id == id }
-    }
-
-    id = cluster.template.cluster_id
-    if not 1 <= id < @next_id { fail :unissued_id(id) }
-    if ids.has(id) { fail :repeated_id(id) }
-    ids.add(id)
-  }
-
-  if not @counts_add_up() { fail :wrong_counts }
-
-  // Each id went to a cluster that's now live or evicted. With a lower next id, an evicted one's
-  // would be issued again.
-  if @clusters.size + @evicted_clusters != @next_id.checked_sub(1) { fail :wrong_next_id(@next_id) }
-  for cluster in @clusters { cluster.check(@leading_words) }
-}
-
-// Whether every message is in one cluster, live or evicted, and every cluster has a message.
-fn Save.counts_add_up(self) -> Bool {
-  claim result == @has_sound_counts()
-
-  if not 0 <= @evicted_clusters <= @evicted_messages <= @messages_seen { return false }
-  if @evicted_clusters == 0 and @evicted_messages > 0 { return false }
-
-  // This counts down, since a sum could overflow.
-  var left = @messages_seen - @evicted_messages
-  for cluster in @clusters {
-    if not 1 <= cluster.count <= left { return false }
-    left -= cluster.count
-  }
-
-  left == 0
-}
-
-fn SavedCluster.check(self, leading_words: Size) fails LoadError {
-  claim succeeds
-    == (is_reachable(@template, @count) and keys_fit(@keys, @template.tokens.value, leading_words))
-
-  id = @template.cluster_id
-  tokens = @template.tokens.value
-  for token in tokens {
-    if token is :word(word) and not layout.is_word(word) { fail :not_a_word(word) }
-  }
-
-  // Only a widening makes learned slots, and each one takes a message and makes at least one.
-  learned = tokens.count(token => token is :slot(:learned))
-  if not min(learned, 1) + 1 <= @template.version <= min(learned + 1, @count) {
-    fail :wrong_version(id)
-  }
-
-  // Only messages with a branch's word go down it, so that word never becomes a slot.
-  if @keys.size != min(leading_words, tokens.size) { fail :misfiled(id) }
-  for position, key in @keys {
-    text = key else continue
-    if tokens[position] != :word(text) or layout.has_digit(text) { fail :misfiled(id) }
-  }
 }
 
 pub spec fn Save.is_sound(self) -> Bool {

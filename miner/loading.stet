@@ -5,6 +5,7 @@ part of drain
 // No real stream gets this far, and it leaves most of an Int for the messages that are to come.
 const max_saved_messages = 1_000_000_000_000_000_000
 
+// Every reason to refuse a save is tried here, and the first that applies is the error.
 fn load(saved: Save, take settings: Settings) -> Loaded fails LoadError {
   claim if succeeds { saved.is_sound() and suits(old settings, saved) }
   claim if succeeds {
@@ -19,15 +20,10 @@ fn load(saved: Save, take settings: Settings) -> Loaded fails LoadError {
 
   // This limits the other counters too, since in a sound save none is more than one above it.
   if saved.messages_seen > max_saved_messages { fail :full_counter }
-  saved.check()
-  check_settings(saved, settings)
-  rebuild(saved, settings)
-}
-
-// Fails if the saved tree or templates can't be used with these settings.
-fn check_settings(saved: Save, settings: Settings) fails LoadError {
-  claim succeeds == suits(settings, saved)
-
+  check_ids(saved)  // This fails with `unissued_id` or `repeated_id`.
+  if not counts_add_up(saved) { fail :wrong_counts }
+  if not next_id_follows(saved) { fail :wrong_next_id(saved.next_id) }
+  check_clusters(saved)  // This fails with `not_a_word`, `wrong_version` or `misfiled`.
   if settings.leading_words != saved.leading_words {
     fail :different_leading_words(saved.leading_words)
   }
@@ -36,11 +32,104 @@ fn check_settings(saved: Save, settings: Settings) fails LoadError {
     fail :different_max_branches(saved.max_branches)
   }
 
+  if first_marked_word(saved, settings) is some(word) { fail :marked_word(word) }
+
+  // A node's branches are only counted as the tree is grown again.
+  rebuild(saved, settings) else fail :too_many_branches
+}
+
+fn check_ids(saved: Save) fails LoadError {
+  claim succeeds
+    == (saved.clusters.all_distinct(each => each.template.cluster_id)
+      and every each in saved.clusters { 1 <= each.template.cluster_id < saved.next_id })
+
+  var ids = Set<Int>()
+  for done, cluster in saved.clusters {
+    invariant every id: Int {
+      ids.has(id) == any i in 0..done { saved.clusters[i].template.cluster_id == id }
+    }
+
+    id = cluster.template.cluster_id
+    if not 1 <= id < saved.next_id { fail :unissued_id(id) }
+    if ids.has(id) { fail :repeated_id(id) }
+    ids.add(id)
+  }
+}
+
+// Whether every message is in one cluster, live or evicted, and every cluster has a message.
+internal fn counts_add_up(saved: Save) -> Bool {
+  claim result == saved.has_sound_counts()
+
+  if not 0 <= saved.evicted_clusters <= saved.evicted_messages <= saved.messages_seen {
+    return false
+  }
+
+  if saved.evicted_clusters == 0 and saved.evicted_messages > 0 { return false }
+
+  // This counts down, since a sum could overflow.
+  var left = saved.messages_seen - saved.evicted_messages
+  for cluster in saved.clusters {
+    if not 1 <= cluster.count <= left { return false }
+    left -= cluster.count
+  }
+
+  left == 0
+}
+
+// Each id went to a cluster that's now live or evicted. With a lower next id, an evicted one's
+// would be issued again.
+fn next_id_follows(saved: Save) -> Bool {
+  proved require 0 <= saved.evicted_clusters <= max_saved_messages
+
+  saved.next_id == saved.clusters.size + saved.evicted_clusters + 1
+}
+
+fn check_clusters(saved: Save) fails LoadError {
+  claim succeeds == every each in saved.clusters {
+    save_format.is_reachable(each.template, each.count)
+      and save_format.keys_fit(each.keys, each.template.tokens.value, saved.leading_words)
+  }
+
+  for cluster in saved.clusters { check_cluster(cluster, saved.leading_words) }
+}
+
+fn check_cluster(cluster: SavedCluster, leading_words: Size) fails LoadError {
+  claim succeeds
+    == (save_format.is_reachable(cluster.template, cluster.count)
+      and save_format.keys_fit(cluster.keys, cluster.template.tokens.value, leading_words))
+
+  id = cluster.template.cluster_id
+  tokens = cluster.template.tokens.value
+  for token in tokens {
+    if token is :word(word) and not layout.is_word(word) { fail :not_a_word(word) }
+  }
+
+  // Only a widening makes learned slots, and each one takes a message and makes at least one.
+  learned = tokens.count(token => token is :slot(:learned))
+  if not min(learned, 1) + 1 <= cluster.template.version <= min(learned + 1, cluster.count) {
+    fail :wrong_version(id)
+  }
+
+  // Only messages with a branch's word go down it, so that word never becomes a slot.
+  if cluster.keys.size != min(leading_words, tokens.size) { fail :misfiled(id) }
+  for position, key in cluster.keys {
+    text = key else continue
+    if tokens[position] != :word(text) or layout.has_digit(text) { fail :misfiled(id) }
+  }
+}
+
+// Returns the first of the saved templates' fixed words that these settings mark.
+fn first_marked_word(saved: Save, settings: Settings) -> Text? {
+  claim (result is none)
+    == every each in saved.clusters { has_no_marked_word(each.template.tokens.value, settings) }
+
   for cluster in saved.clusters {
     for token in cluster.template.tokens.value {
-      if token is :word(word) and settings.is_variable(word) { fail :marked_word(word) }
+      if token is :word(word) and settings.is_variable(word) { return word }
     }
   }
+
+  none
 }
 
 spec fn suits(settings: Settings, saved: Save) -> Bool {

@@ -2,16 +2,16 @@
 
 part of drain
 
-fn rebuild(saved: Save, take settings: Settings) -> Loaded fails LoadError {
+// Returns none if a node has more branches than its limit.
+fn rebuild(saved: Save, take settings: Settings) -> Loaded? {
   proved require saved.is_sound() and suits(settings, saved)
-  claim if succeeds {
-    identical(result.miner.settings, old settings) and result.is_made_from(saved)
+  claim if result is some(loaded) {
+    identical(loaded.miner.settings, old settings) and loaded.is_made_from(saved)
   }
 
-  claim succeeds or fails :too_many_branches
-
   var tree = Tree.new(settings.leading_words, settings.max_branches, settings.max_leaf_clusters)
-  Refiled { live, evicted, leaves } = take refile(saved.clusters, edit tree, settings.max_clusters)
+  refiled = try refile(saved.clusters, edit tree, settings.max_clusters)
+  Refiled { live, evicted, leaves } = take refiled
 
   // Pruning waits until the whole tree has grown, so that a lower limit can't hide a node that has
   // too many branches.
@@ -40,23 +40,21 @@ type Refiled { live: Map<Int, Entry>, evicted: List<Cluster>, leaves: List<NodeI
 
 // Files the clusters in an empty tree. The freshest get the room first, which keeps the same ones
 // as cutting each leaf down to its limit would, and then the whole miner.
-fn refile(clusters: [SavedCluster], edit tree: Tree, max_clusters: Limit) -> Refiled
-    fails LoadError {
+fn refile(clusters: [SavedCluster], edit tree: Tree, max_clusters: Limit) -> Refiled? {
   proved require tree.listed_count() == 0 and every id: NodeId { not tree.has_node(id) }
   proved require clusters.all_distinct(each => each.template.cluster_id)
   proved require every each in clusters {
     save_format.keys_fit(each.keys, each.template.tokens.value, tree.leading_words)
   }
 
-  claim succeeds or fails :too_many_branches
   claim tree.leading_words == old tree.leading_words and tree.max_branches == old tree.max_branches
   claim tree.max_leaf_clusters == old tree.max_leaf_clusters
-  claim if succeeds {
-    tree_agrees(tree, result.live)
-      and result.live.size <= max_clusters
-      and shares_out(clusters, 0, result.live, result.evicted)
+  claim if result is some(refiled) {
+    tree_agrees(tree, refiled.live)
+      and refiled.live.size <= max_clusters
+      and shares_out(clusters, 0, refiled.live, refiled.evicted)
       and every id: NodeId {
-        if tree.is_dead_end(id) { result.leaves.has(id) }
+        if tree.is_dead_end(id) { refiled.leaves.has(id) }
       }
   }
 
@@ -72,7 +70,7 @@ fn refile(clusters: [SavedCluster], edit tree: Tree, max_clusters: Limit) -> Ref
     }
 
     spec ungrown = tree
-    leaf = tree.regrow(each.template.tokens.size, each.keys) else fail :too_many_branches
+    leaf = try tree.regrow(each.template.tokens.size, each.keys)
     proof empty_nodes_are_ignored(ungrown, tree, live)
     leaves.push(leaf)
     id = each.template.cluster_id

@@ -5,7 +5,20 @@ import /save_format { Save }
 import ../helpers { Format, digits, load, restarted, save, trained }
 import ./samples { bank, bank_hex, bank_json, cluster, from_hex, paid_in, refusal, sample }
 
-test "a sound save passes its check" { sample().check() }
+fn written(saved: Save, format: Format) -> List<u8> {
+  match format {
+    :json => saved.to_json().into_bytes()
+    :bytes => saved.to_bytes()
+  }
+}
+
+// Loads the save in each format, with settings that suit it.
+fn try_loading(saved: Save) fails LoadError {
+  format = each(Format.all)
+  _ = load(written(saved, format), format, Settings { leading_words: saved.leading_words })
+}
+
+test "a sound save loads" { try_loading(sample()) }
 
 test "counts that don't add up are refused" {
   var saved = sample()
@@ -16,7 +29,16 @@ test "counts that don't add up are refused" {
     else => saved.clusters[0].count = wrong
   }
 
-  expect saved.check() fails :wrong_counts
+  expect not drain.counts_add_up(saved)
+
+  // A load looks at the room to count first.
+  error: LoadError = if saved.messages_seen == Int.max_value() {
+    :full_counter
+  } else {
+    :wrong_counts
+  }
+
+  expect try_loading(saved) fails (error)
 }
 
 test "a cluster with no messages is refused, even if the total is right" {
@@ -24,7 +46,7 @@ test "a cluster with no messages is refused, even if the total is right" {
   count = each(-1, 0)
   saved.clusters[2].count = count
   saved.clusters[1].count = 3 - count
-  expect saved.check() fails :wrong_counts
+  expect try_loading(saved) fails :wrong_counts
 }
 
 test "counts whose sum would wrap around to the total are refused" {
@@ -32,35 +54,38 @@ test "counts whose sum would wrap around to the total are refused" {
   saved.clusters[0].count = Int.max_value()
   saved.clusters[1].count = Int.max_value()
   saved.clusters[2].count = 8
-  expect saved.check() fails :wrong_counts
+  expect try_loading(saved) fails :wrong_counts
 }
 
 test "evicted clusters and evicted messages have to agree" {
   evicted_clusters = each(Int.min_value(), -1, 0, 4, Int.max_value())
-  expect Save { ..sample(), evicted_clusters }.check() fails :wrong_counts
+  expect try_loading(Save { ..sample(), evicted_clusters }) fails :wrong_counts
 }
 
 test "one id twice is refused" {
   var saved = sample()
   saved.clusters[2].template.cluster_id = 4
-  expect saved.check() fails LoadError.repeated_id(4)
+  expect try_loading(saved) fails LoadError.repeated_id(4)
 }
 
 test "an id that the miner hasn't issued is refused" {
   var saved = sample()
   id = each(Int.min_value(), 0, 6, Int.max_value())
   saved.clusters[1].template.cluster_id = id
-  expect saved.check() fails LoadError.unissued_id(id)
+  expect try_loading(saved) fails LoadError.unissued_id(id)
 }
 
-// The id 5 went to a cluster that has been evicted.
-expect Save { ..sample(), next_id: each(5, 7, Int.max_value()) }.check() fails :wrong_next_id(_)
+test "a next id that doesn't follow the clusters is refused" {
+  // The id 5 went to a cluster that has been evicted.
+  next_id = each(5, 7, Int.max_value())
+  expect try_loading(Save { ..sample(), next_id }) fails :wrong_next_id(_)
+}
 
 test "a fixed word that no message could have is refused" {
   var saved = sample()
   word: Text = each("", " ", "A M", "A\tM", "A\n", "\rM", "A\u{c}M")
   saved.clusters[1].template.tokens = Frozen.of([:slot(:marked), :word("up"), :word(word)])
-  expect saved.check() fails LoadError.not_a_word(word)
+  expect try_loading(saved) fails LoadError.not_a_word(word)
 }
 
 test "a version that the cluster can't have reached is refused" {
@@ -69,41 +94,34 @@ test "a version that the cluster can't have reached is refused" {
     each((0, 1), (0, 4), (0, Int.max_value()), (1, 0), (1, 2), (1, Int.min_value()))
   saved.clusters[index].template.version = version
   id = saved.clusters[index].template.cluster_id
-  expect saved.check() fails LoadError.wrong_version(id)
+  expect try_loading(saved) fails LoadError.wrong_version(id)
 }
 
 test "a cluster can't have more versions than messages" {
   var saved = sample()
   saved.clusters[0].template.version = 3
-  saved.check()
+  try_loading(saved)
 
   saved.clusters[0].count = 2
   saved.messages_seen = 8
-  expect saved.check() fails LoadError.wrong_version(4)
+  expect try_loading(saved) fails LoadError.wrong_version(4)
 }
 
 test "keys that don't fit the template are refused" {
   var saved = sample()
   keys: List<List<Text?>> = [[], ["café"], ["café", none, none], ["tea", none], ["café", "x"]]
   saved.clusters[0].keys = each(keys)
-  expect saved.check() fails LoadError.misfiled(4)
+  expect try_loading(saved) fails LoadError.misfiled(4)
 }
 
 test "a word with a digit can't have a branch" {
   var saved = sample()
   saved.clusters[2] = cluster(2, 1, 1, [:word("b7")], ["b7"])
-  expect saved.check() fails LoadError.misfiled(2)
+  expect try_loading(saved) fails LoadError.misfiled(2)
 }
 
-fn written(saved: Save, format: Format) -> List<u8> {
-  match format {
-    :json => saved.to_json().into_bytes()
-    :bytes => saved.to_bytes()
-  }
-}
-
-test "a save with more than 10^18 messages is refused, whether they're live or evicted" {
-  seen = each(9_223_372_036_854_775_806, 1_000_000_000_000_000_001, Int.max_value())
+// Saves that are sound apart from their size, with the messages in live clusters or an evicted one.
+fn saves_that_have_seen(seen: Int) -> List<Save> {
   var two_live = Save { ..bank().to_save(), messages_seen: seen }
   two_live.clusters[1].count = seen - 1
   mostly_evicted = Save {
@@ -114,10 +132,19 @@ test "a save with more than 10^18 messages is refused, whether they're live or e
     next_id: 3,
   }
 
-  saved = each(paid_in(seen), two_live, mostly_evicted)
-  expect saved.check() succeeds
+  [paid_in(seen), two_live, mostly_evicted]
+}
+
+test "a save with more than 10^18 messages is refused, whether they're live or evicted" {
+  seen = each(9_223_372_036_854_775_806, 1_000_000_000_000_000_001, Int.max_value())
+  saved = each(saves_that_have_seen(seen))
+  expect drain.counts_add_up(saved)
   format = each(Format.all)
   expect load(written(saved, format), format, digits()) fails :full_counter
+}
+
+test "the same saves load with just 10^18 messages" {
+  try_loading(each(saves_that_have_seen(1_000_000_000_000_000_000)))
 }
 
 test "a save with 10^18 messages loads and counts on, but then its own save is refused" {
