@@ -48,9 +48,13 @@ pub data Mined { template: Template, parameters: Parameters, change: Change, evi
 // template fits the message without being widened.
 pub data Found { cluster: Cluster, parameters: Parameters? }
 
-// `latest_message` is the position in the stream of the cluster's latest message. Only their order
-// matters, so a load numbers them again from 1.
-type Entry { cluster: Cluster, leaf: NodeId, latest_message: Int }
+// A live cluster. The lower its `freshness`, the longer it has waited for a message, and the number
+// means nothing else.
+//
+// That's the same order as the miner's `recency`, and speed needs both. `recency` finds the stalest
+// of all the clusters without a search, but can't compare two of them. `freshness` can, so it finds
+// the stalest in one leaf, and sorts a save. Whatever changes one has to change the other.
+type Entry { cluster: Cluster, leaf: NodeId, freshness: Int }
 
 pub type Miner {
   pub readonly settings: Settings,

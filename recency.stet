@@ -1,4 +1,6 @@
-// The ids of the live clusters, in the order of their latest messages.
+// The ids of the live clusters, in the order of their latest messages. A full miner takes its
+// stalest from here without a search. This can't compare two ids, so a full leaf and a save go by
+// `Entry.freshness` in drain.stet, which has the same order.
 
 import lru { Lru }
 

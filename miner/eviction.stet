@@ -34,7 +34,7 @@ fn make_room(
 
   neighbors = tree.cluster_ids(leaf)
   id = if neighbors.size >= tree.max_leaf_clusters {
-    stalest = neighbors.min_by(id => live[id].latest_message) else never
+    stalest = neighbors.min_by(id => live[id].freshness) else never
     recency.remove(stalest)
     stalest
   } else if recency.is_full() {

@@ -20,7 +20,7 @@ fn Miner.join(edit self, id: Int, words: [Word]) -> (Template, Change) {
   @recency.touch(id)
   edit entry = @live[id]
   increment(edit @messages_seen)
-  entry.latest_message = @messages_seen
+  entry.freshness = @messages_seen
   edit cluster = entry.cluster
   increment(edit cluster.count)
   tokens = matching.widened(cluster.template.tokens.value, words)
@@ -58,7 +58,7 @@ fn Miner.create(edit self, words: [Word]) -> (Template, Cluster?) {
   increment(edit @messages_seen)
   spec unfiled = @tree
   spec others = @live
-  @live[@next_id] = Entry { cluster, leaf, latest_message: @messages_seen }
+  @live[@next_id] = Entry { cluster, leaf, freshness: @messages_seen }
   @tree.file(leaf, @next_id)
   proof filing_keeps_agreement(unfiled, others, @tree, @live, @next_id)
   @recency.add(@next_id)

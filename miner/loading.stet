@@ -158,6 +158,7 @@ spec fn Loaded.is_made_from(self, saved: Save) -> Bool {
     and @miner.evicted_clusters == saved.evicted_clusters + @evicted.size
     and @miner.evicted_messages == saved.evicted_messages + @evicted.sum(cluster => cluster.count)
     and shares_out(saved.clusters, 0, @miner.live, @evicted.reversed())
+    and keeps_saved_order(saved.clusters, @miner.live)
 }
 
 // Whether the load has this miner's totals and ids, and has kept or returned each of its clusters.

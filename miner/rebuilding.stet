@@ -53,6 +53,7 @@ fn refile(clusters: [SavedCluster], edit tree: Tree, max_clusters: Limit) -> Ref
     tree_agrees(tree, refiled.live)
       and refiled.live.size <= max_clusters
       and shares_out(clusters, 0, refiled.live, refiled.evicted)
+      and keeps_saved_order(clusters, refiled.live)
       and every id: NodeId {
         if tree.is_dead_end(id) { refiled.leaves.has(id) }
       }
@@ -64,7 +65,7 @@ fn refile(clusters: [SavedCluster], edit tree: Tree, max_clusters: Limit) -> Ref
       and tree.max_branches == old tree.max_branches
     invariant tree.max_leaf_clusters == old tree.max_leaf_clusters
     invariant tree_agrees(tree, live) and live.size <= max_clusters
-    invariant shares_out(clusters, position, live, evicted)
+    invariant shares_out(clusters, position, live, evicted) and keeps_saved_order(clusters, live)
     invariant every id: NodeId {
       if tree.is_dead_end(id) { leaves.has(id) }
     }
@@ -78,7 +79,9 @@ fn refile(clusters: [SavedCluster], edit tree: Tree, max_clusters: Limit) -> Ref
     if live.size < max_clusters and tree.cluster_ids(leaf).size < tree.max_leaf_clusters {
       spec unfiled = tree
       spec others = live
-      live[id] = Entry { cluster, leaf, latest_message: position + 1 }
+
+      // A sound save has no more clusters than messages, so any later message is fresher than this.
+      live[id] = Entry { cluster, leaf, freshness: position + 1 }
       tree.file(leaf, id)
       proof filing_keeps_agreement(unfiled, others, tree, live, id)
     } else {
@@ -101,9 +104,8 @@ spec fn shares_out(
     and total_count(live) + evicted.sum(cluster => cluster.count)
       == clusters[from..].sum(each => each.count)
     and (every id, entry in live {
-      from < entry.latest_message <= clusters.size
-        and entry.cluster.template.cluster_id == id
-        and is_saved_as(entry.cluster, clusters[entry.latest_message - 1])
+      entry.cluster.template.cluster_id == id
+        and any i in from..clusters.size { is_saved_as(entry.cluster, clusters[i]) }
     })
     and (every cluster in evicted {
       not live.has(cluster.template.cluster_id)
@@ -113,4 +115,11 @@ spec fn shares_out(
       live.has(clusters[i].template.cluster_id)
         or any cluster in evicted { is_saved_as(cluster, clusters[i]) }
     }
+}
+
+// Whether the live clusters are numbered in the save's order, from 1 for the stalest.
+spec fn keeps_saved_order(clusters: [SavedCluster], live: Map<Int, Entry>) -> Bool {
+  every position, each in clusters {
+    if live.get(each.template.cluster_id) is some(entry) { entry.freshness == position + 1 }
+  }
 }

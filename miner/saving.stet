@@ -5,7 +5,7 @@ part of drain
 internal fn Miner.to_save(self) -> Save {
   claim result.is_sound() and suits(@settings, result) and @is_described_by(result)
 
-  entries = @live.values().sorted_by(entry => entry.latest_message)
+  entries = @live.values().sorted_by(entry => entry.freshness)
   proof permutation_sum(entries, @live.values(), entry => entry.cluster.count)
   prove @live.values().all_distinct(entry => entry.cluster.template.cluster_id)
   prove entries.all_distinct(entry => entry.cluster.template.cluster_id)
