@@ -52,6 +52,8 @@ fn Miner.closest(self, words: [Word]) -> Int? {
   (try best).2
 }
 
+// This can't be folded into `look_up`. There its guards would only be proved along with that call's
+// own claims, and an importer's release would refuse them (slow/importer.sh).
 fn Miner.preview(self, id: Int, take parts: layout.Layout, words: [Word]) -> Found {
   proved require @live.has(id) and @tokens_of(id).size == words.size == parts.words.size
 

@@ -3,6 +3,9 @@
 part of drain
 
 // Returns none if a node has more branches than its limit.
+//
+// Like `preview`, this has to stay a function of its own, with its `proved require`. Inside `load`,
+// its guards would be refused by an importer's release (slow/importer.sh).
 fn rebuild(saved: Save, take settings: Settings) -> Loaded? {
   proved require saved.is_sound() and suits(settings, saved)
   claim if result is some(loaded) {

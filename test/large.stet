@@ -1,4 +1,7 @@
 // Runs the miner at sizes that the generated tests don't reach.
+//
+// Stet gives the name test/ to scripts, which `stet test --scripts` builds and runs as programs,
+// with the real clock. The ordinary tests, which a plain `stet test` runs, are in tests/.
 
 import drain { Miner, Settings }
 import random
