@@ -2,8 +2,9 @@
 
 part of drain
 
-// Adding and looking up both start here, since they have to see the same words.
-fn split_and_mark(message: Str, settings: Settings) -> (layout.Layout, List<Word>) {
+// Adding and looking up both start here, since they have to see the same words. It's inline because
+// returning the pair would cost a little on every message.
+inline fn split_and_mark(message: Str, settings: Settings) -> (layout.Layout, List<Word>) {
   from message
 
   parts = layout.split(message)
