@@ -23,7 +23,6 @@
 - A wildcard takes in leading words that look fixed. With `has_digit`, once "7ELEVEN CARD PAYMENT 3.00" has come, "REFUND CARD PAYMENT 3.00" joins it, though they stay apart in the other order, or if "REFUND" is kept.
 - A new cluster doesn't get a branch that its own eviction frees.
 - Clusters are never merged. A marked slot and a learned one both print as `<*>`, so two live clusters can look alike, each with part of the count.
-- There's no limit on bytes. A message may be of any length, and a cluster keeps its fixed words, so a caller with untrusted input has to limit its length.
 - A message is UTF-8 text, so a caller has to decode or escape anything else first. The demo stops at the first line that isn't.
 - A load refuses an `is_variable` that marks a fixed word even if it would have evicted that cluster.
 - Besides wrong counts, ids and words, a save is refused for a version that doesn't fit the cluster's count and learned slots, keys that don't fit its template, too many branches, or a next id that doesn't follow the live and evicted clusters.

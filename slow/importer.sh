@@ -1,6 +1,6 @@
 #!/bin/sh
-# Releases README.md's examples as a user would: in a new project, with an empty cache. Then it has
-# that project ask for every other proof that a user can.
+# Runs and releases README.md's examples as a user would: in a new project, with an empty cache.
+# Then it has that project ask for every other proof that a user can.
 #
 # A user's release proves this package's claims again, and `stet add` doesn't copy proofs/found/. So
 # a proof that only just passes here can stop every program that imports the package.
@@ -11,47 +11,37 @@ scratch=$(mktemp -d)
 trap 'rm -rf "$scratch"' EXIT
 export STET_CACHE="$scratch/cache"
 
-# Prints README.md's example with this number.
-example() {
-  awk -v wanted="$1" '/^```$/ { inside = 0 } inside; /^```stet$/ { inside = (++seen == wanted) }' \
-    "$package/README.md"
+# Prints the block of README.md that has this language and this number.
+block() {
+  awk -v fence="\`\`\`$1" -v wanted="$2" \
+    '/^```$/ { inside = 0 } inside; $0 == fence { inside = (++seen == wanted) }' "$package/README.md"
 }
 
-cd "$scratch"
-stet new user tool empty
-cd user
-stet add "$package" text/drain
-example 1 > src/main.stet
-stet release
+# Releases src/main.stet, and expects it to print what README.md shows.
+release() {
+  stet release
+  out/main | diff "$scratch/shown.txt" -
+}
 
-out/main > printed.txt
-diff - printed.txt <<'END'
-CARD PAYMENT TO <*> <*>
-ALDI, 7.15
-CARD PAYMENT TO ALDI   7.15
-3
-ATM WITHDRAWAL <*>
-2 CARD PAYMENT TO <*> <*>
-1 ATM WITHDRAWAL <*>
-1 PAID IN <*>
-END
+mkdir "$scratch/user"
+cd "$scratch/user"
+block sh 1 | sed 's|PATH/TO/drain|"$package"|' | package="$package" sh -eu
 
-# These lines reach the package's guards and loops, and `prove deps` reaches all of its claims.
-printf 'must only panic explicitly\nmust terminate\n\n' | cat - src/main.stet > strict.stet
-mv strict.stet src/main.stet
-stet release
+for example in 1 2; do
+  block text $example > "$scratch/shown.txt"
+  block stet $example > src/main.stet
+  stet run | diff "$scratch/shown.txt" -
+  release
 
-# The example only saves as JSON, and a release only looks at the calls that it makes.
+  # These lines reach the package's guards and loops.
+  { printf 'must only panic explicitly\nmust terminate\n\n'; block stet $example; } > src/main.stet
+  release
+done
+
+# The last example only saves as JSON, and a release only looks at the calls that it makes.
 sed 's/_json(/_bytes(/' src/main.stet > in_bytes.stet
 mv in_bytes.stet src/main.stet
-stet release
-out/main | diff printed.txt -
-stet prove deps
+release
 
-example 2 > src/main.stet
-stet release
-out/main > printed.txt
-diff - printed.txt <<'END'
-2 <*> link is up
-1 <*> link is down
-END
+# This reaches all of the package's claims.
+stet prove deps
