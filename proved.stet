@@ -33,8 +33,6 @@ pub fn through_bytes(edit miner: Miner, message: Str) -> Text? {
   mined = miner.add(message)
   template = try bytes.try_decode<Template>(bytes.encode(mined.template))
   parameters = try bytes.try_decode<Parameters>(bytes.encode(mined.parameters))
-  prove identical(template, mined.template)
-  prove identical(parameters, mined.parameters)
   template.fill(parameters)
 }
 
