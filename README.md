@@ -240,4 +240,4 @@ About loading and panics:
 - slow/importer.sh releases this page's examples in a new project, and compares what they print.
 
 On one core, the demo mines a million lines of 300 wordings in about half a second. A million lines
-of up to 12 random words, which keep the miner full, take about a minute and under 40 MB.
+of up to 12 random words, which keep the miner full, take a minute or two and under 40 MB.
